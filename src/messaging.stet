@@ -1,0 +1,60 @@
+// The client of the messaging service, whose API is in README.md.
+import json { Json }
+import web
+import ./conversation { Action, Fate }
+
+pub type Service { api: web.Client }
+
+// `key` names the message to the service, which delivers at most one for each key.
+pub data Request { action: Action, key: Text, to: Text, text: Text }
+
+// After anything but `:settled`, the message may or may not have been delivered, or may be yet.
+pub type Outcome = settled(Fate) | unknown(Failure)
+
+// `pause` is how long the service asked to be left alone.
+pub data Failure { reason: Text, pause: Duration? = none }
+
+data NewMessage is Json { to: Text, text: Text }
+data Receipt is Json { state: Fate }
+
+// The token goes only to that URL's host, and no other code can read it.
+pub fn from_env(timeout: Duration) -> Service {
+  api = web.from_env(url: "MESSAGING_URL", bearer: "MESSAGING_TOKEN")
+  Service { api: web.Client { ..api, timeout } }
+}
+
+// Makes one attempt. The client mustn't retry by itself, since each attempt counts against the
+// rate limit, and the venue may change between two.
+pub fn Service.call(self, request: Request) -> Outcome {
+  path: Url = "/messages/{request.key}"
+  outcome_of(match request.action {
+    :send => {
+      body = json.encode(NewMessage { to: request.to, text: request.text })
+      @api.send(path, web.Request { method: "PUT", body: :json(body), effect: :once })
+    }
+    :withdraw => @api.send(path, web.Request { method: "DELETE", effect: :once })
+  })
+}
+
+// Only a receipt settles a message. A bare status might come from a proxy, or from the wrong
+// server.
+fn outcome_of(sent: web.SendResult) -> Outcome {
+  :response(response) = sent else return :unknown(Failure { reason: sent.describe() })
+  if not response.ok() {
+    return :unknown(Failure {
+      reason: "the service answered {response.status}",
+      pause: pause_asked_by(response),
+    })
+  }
+
+  receipt = json.decode<Receipt>(response.body) catch _ {
+    return :unknown(Failure { reason: "the service's answer wasn't a receipt" })
+  }
+
+  :settled(receipt.state)
+}
+
+fn pause_asked_by(response: web.Response) -> Duration? {
+  asked = response.retry_after(Clock.now())
+  if response.status == 429 { asked else 1s } else { asked }
+}
