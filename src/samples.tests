@@ -16,7 +16,7 @@ pub fn choir() -> Roster {
 }
 
 pub fn rehearsal(id: Str, venue: Str, take sections: List<Text>) -> Announcement {
-  :rehearsal(NewRehearsal { id, when: "Monday at 7", venue, sections })
+  :rehearsal(NewRehearsal { id, when: id, venue, sections })
 }
 
 pub fn venue_change(id: Str, venue: Str) -> Announcement {
