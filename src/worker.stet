@@ -1,0 +1,124 @@
+// Runs a Dispatch against the real world: one task reads announcements, and several make calls.
+import io
+import system
+import tasks
+import ./announcements
+import ./conversation { Fate }
+import ./dispatch { Dispatch }
+import ./ledger { RecipientId }
+import ./messaging { Request, Service }
+import ./report { Report }
+
+pub data Limits { parallel_calls: Size }
+
+// Woken whenever a sender may have something new to do.
+const changed = tasks.Notify.new()
+
+// These methods can't wait, so no announcement lands in the middle of one.
+shared port Desk = State {
+  read_line,
+  end_input,
+  next_turn,
+  start_call,
+  settle,
+  retry_later,
+  report,
+}
+
+type State {
+  dispatch: Dispatch,
+  line_count: Int = 0,
+  is_input_open: Bool = true,
+  problems: List<Text> = [],
+}
+
+type Turn = call(RecipientId) | wait(Duration) | finished
+
+// Returns once the input has ended and every message is settled.
+pub fn run(take start: Dispatch, service: Service, limits: Limits) -> Report {
+  with Desk = State { dispatch: start } {
+    _ = tasks.all(read_input, () => tasks.each_index(limits.parallel_calls, _ => send_all(service)))
+    Desk.report()
+  }
+}
+
+fn read_input() {
+  io.each_stdin_line(line => {
+    if Desk.read_line(line) is some(problem) { log(problem) }
+  }) catch e {
+    log("can't read more announcements: {e}")
+    return Desk.end_input("the rest couldn't be read: {e}")
+  }
+
+  Desk.end_input(none)
+}
+
+fn send_all(service: Service) {
+  loop {
+    match Desk.next_turn() {
+      :call(id) => make_call(service, id)
+      :wait(time) => _ = changed.wait(time)
+      :finished => return
+    }
+  }
+}
+
+fn make_call(service: Service, id: RecipientId) {
+  request = Desk.start_call(id) else return
+  match service.call(request) {
+    :settled(fate) => {
+      Desk.settle(id, fate)
+      log("{request.to}: {fate.name}: {request.text}")
+    }
+    :unknown(failure) => {
+      delay = Desk.retry_later(id, Random.below(1 << 30))
+      log("{request.to}: no receipt, so the next try is due in {delay}: {failure.reason}")
+    }
+  }
+}
+
+fn log(message: Str) { Log.line(system.unquoted_line(message)) }
+
+// Returns what's wrong with the line, if it's refused.
+fn State.read_line(edit self, line: [u8]) -> Text? {
+  @line_count += 1
+  if line.trim().is_empty() { return none }
+
+  @dispatch.announce(announcements.parse(line), Clock.monotonic()) catch e {
+    problem = "line {@line_count}: {e.reason}"
+    @problems.push(problem)
+    return problem
+  }
+
+  changed.wake_all()
+  none
+}
+
+fn State.end_input(edit self, take problem: Text?) {
+  @is_input_open = false
+  if problem is some(text) { @problems.push(text) }
+  changed.wake_all()
+}
+
+fn State.next_turn(edit self) -> Turn {
+  now = Clock.monotonic()
+  if @dispatch.take_due(now) is some(id) { return :call(id) }
+  if @dispatch.agenda.next_due() is some(due) { return :wait(due - now) }
+  if @is_input_open or not @dispatch.agenda.is_empty() { return :wait(forever) }
+
+  changed.wake_all()  // The other senders have finished too.
+  :finished
+}
+
+fn State.start_call(edit self, id: RecipientId) -> Request? { @dispatch.start_call(id) }
+
+fn State.settle(edit self, id: RecipientId, fate: Fate) {
+  @dispatch.settle(id, fate, Clock.monotonic())
+}
+
+fn State.retry_later(edit self, id: RecipientId, chance: Int) -> Duration {
+  changed.wake_all()  // This sender may be busy with another call when the retry is due.
+  @dispatch.retry_later(id, Clock.monotonic(), chance)
+}
+
+fn State.report(self) -> Report { Report.new(@dispatch.ledger.rehearsals, @problems) }
