@@ -5,6 +5,7 @@
 // standard output.
 import cli
 import io
+import rate_limit
 import system
 import uuid
 import ./dispatch { Dispatch }
@@ -17,12 +18,17 @@ import ./worker
 // MESSAGING_URL and MESSAGING_TOKEN say how to reach the messaging service.
 data Options {
   roster: cli.File,       // a CSV file with the columns name, section and address
+  rate: Rate = 5,         // the most calls to start in any --per
+  per: Period = 1s,       // the period that --rate counts over
   parallel: Count = 4,    // the most calls to have under way at once
   timeout: Period = 10s,  // the time limit for each call
 }
 
-Options is cli.Cli { roster as "ROSTER", timeout as "--timeout DURATION" }
+Options is cli.Cli {
+  roster as "ROSTER", per as "--per DURATION", timeout as "--timeout DURATION"
+}
 
+type Rate = Int where 1 <= it <= 1_000_000
 type Count = Int where 1 <= it <= 1000
 type Period = Duration where 0s < it <= 24h
 
@@ -60,5 +66,6 @@ fn main() -> u8 {
   service = messaging.from_env(options.timeout) catch e { return fail_with(:cannot_start, "{e}") }
 
   start = Dispatch.new(singers, "{uuid.v4(Random.bytes(16))}")
-  print_report(worker.run(start, service, worker.Limits { parallel_calls: options.parallel }))
+  rate = rate_limit.WindowLimit { n: options.rate, per: options.per }
+  print_report(worker.run(start, service, worker.Limits { parallel_calls: options.parallel, rate }))
 }

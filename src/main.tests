@@ -1,8 +1,8 @@
 // These tests run the real main against a fake service, on a simulated network and clock.
 import json
 import server/scenarios {
-  CommandResult, FakeResponse, HostProcess, PeerRequest, Peers, checkpoint, peer_address,
-  run_command, set_peer, start_command, wait,
+  Behavior, CommandResult, FakeResponse, HostProcess, PeerRequest, Peers, checkpoint, peer_address,
+  run_command, set_peer, set_peer_behavior, start_command, wait,
 }
 import ./phones { Phones }
 import ./samples
@@ -139,6 +139,57 @@ test "several calls are under way at once, but no more than --parallel" {
     announce(command, everyone)
     wait(1500ms)
     expect Peers.arrivals.size == 3
+    expect_all_clear(command)
+  })
+}
+
+// ## The rate limit
+
+test "notices, retries and withdrawals all count against --rate" {
+  with_service(() => {
+    Peers.reply_delay = 5s
+    command = start_command("choir.csv --rate 3 --per 10s --timeout 1s")
+    announce(command, everyone)
+    wait(15s)
+    announce(command, move_to("hall"))
+    wait(15s)
+    Peers.reply_delay = 0s
+    expect_all_clear(command)
+
+    times = Peers.arrivals
+    expect times.size >= 16 and times[2] - times[0] < 1s
+    expect every i in 3..times.size { times[i] - times[i - 3] >= 10s }
+  })
+}
+
+test "a notice that's held up by the rate limit has the new venue" {
+  with_service(() => {
+    command = start_command("choir.csv --rate 1 --per 10s")
+    announce(command, everyone)
+    wait(5s)
+    announce(command, move_to("hall"))
+    expect_all_clear(command)
+    expect told() == ["crypt hall", "hall", "hall", "hall"]
+  })
+}
+
+test "Retry-After holds back every call" {
+  with_service(() => {
+    response = each(429, 503)
+    set_peer_behavior("texts", Behavior {
+      response: :status(response),
+      headers: [("retry-after", "30")],
+    })
+
+    command = start_command("choir.csv --parallel 1")
+    announce(command, everyone)
+    wait(500ms)
+    set_peer("texts", :ok)
+    wait(29s)
+    expect Peers.arrivals.is_empty()
+
+    wait(2s)
+    expect told() == ["crypt", "crypt", "crypt", "crypt"]
     expect_all_clear(command)
   })
 }

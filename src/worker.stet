@@ -1,5 +1,6 @@
 // Runs a Dispatch against the real world: one task reads announcements, and several make calls.
 import io
+import rate_limit
 import system
 import tasks
 import ./announcements
@@ -9,7 +10,7 @@ import ./ledger { RecipientId }
 import ./messaging { Request, Service }
 import ./report { Report }
 
-pub data Limits { parallel_calls: Size }
+pub data Limits { parallel_calls: Size, rate: rate_limit.WindowLimit }
 
 // Woken whenever a sender may have something new to do.
 const changed = tasks.Notify.new()
@@ -25,6 +26,8 @@ shared port Desk = State {
   report,
 }
 
+shared port Pace = rate_limit.Limiter
+
 type State {
   dispatch: Dispatch,
   line_count: Int = 0,
@@ -36,7 +39,7 @@ type Turn = call(RecipientId) | wait(Duration) | finished
 
 // Returns once the input has ended and every message is settled.
 pub fn run(take start: Dispatch, service: Service, limits: Limits) -> Report {
-  with Desk = State { dispatch: start } {
+  with Desk = State { dispatch: start }, Pace = rate_limit.Limiter.new(limits.rate) {
     _ = tasks.all(read_input, () => tasks.each_index(limits.parallel_calls, _ => send_all(service)))
     Desk.report()
   }
@@ -64,6 +67,12 @@ fn send_all(service: Service) {
 }
 
 fn make_call(service: Service, id: RecipientId) {
+  // Every call, whether it's a retry or a withdrawal, has a turn of the rate limit to itself.
+  claim before Service.call(_, _) { rate_limit.wait_for_turn returned _ }
+  claim Service.call.calls.size <= 1
+
+  // The message is written after the wait, since the venue may change during it.
+  rate_limit.wait_for_turn(Pace) catch _ { return }
   request = Desk.start_call(id) else return
   match service.call(request) {
     :settled(fate) => {
@@ -73,6 +82,10 @@ fn make_call(service: Service, id: RecipientId) {
     :unknown(failure) => {
       delay = Desk.retry_later(id, Random.below(1 << 30))
       log("{request.to}: no receipt, so the next try is due in {delay}: {failure.reason}")
+      if failure.pause is some(time) {
+        Pace.pause(time)
+        log("pausing all calls for {time}, as the service asked")
+      }
     }
   }
 }
