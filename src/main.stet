@@ -6,6 +6,7 @@
 import cli
 import io
 import rate_limit
+import sockets
 import system
 import uuid
 import ./dispatch { Dispatch }
@@ -67,5 +68,10 @@ fn main() -> u8 {
 
   start = Dispatch.new(singers, "{uuid.v4(Random.bytes(16))}")
   rate = rate_limit.WindowLimit { n: options.rate, per: options.per }
-  print_report(worker.run(start, service, worker.Limits { parallel_calls: options.parallel, rate }))
+  limits = worker.Limits { parallel_calls: options.parallel, rate }
+
+  // Later signals are ignored, so that an impatient second Ctrl-C can't lose the report.
+  sockets.receive_signals([:int, :term, :hup], signals => {
+    print_report(worker.run(start, service, limits, signals))
+  })
 }

@@ -1,5 +1,6 @@
 // These tests run the real main against a fake service, on a simulated network and clock.
 import json
+import unix
 import server/scenarios {
   Behavior, CommandResult, FakeResponse, HostProcess, PeerRequest, Peers, checkpoint, peer_address,
   run_command, set_peer, set_peer_behavior, start_command, wait,
@@ -191,6 +192,75 @@ test "Retry-After holds back every call" {
     wait(2s)
     expect told() == ["crypt", "crypt", "crypt", "crypt"]
     expect_all_clear(command)
+  })
+}
+
+// ## Shutting down
+
+test "a signal lets the calls under way finish, starts no more, and reports the rest" {
+  with_service(() => {
+    Peers.reply_delay = 8s
+    command = start_command("choir.csv --parallel 2")
+    announce(command, everyone)
+    signal: unix.SignalKind = each(:int, :term, :hup)
+    for _ in 0..2 {
+      wait(1s)
+      command.signal(signal)
+    }
+
+    expect command.wait_for_exit(7s) == 1 and Peers.arrivals.size == 2
+    expect command.stdout().lines() == [
+      "Still owed 2 messages:",
+      "- Cal (+443): r1 is at crypt. No notice is confirmed.",
+      "- Dov (+444): r1 is at crypt. No notice is confirmed.",
+    ]
+  })
+}
+
+test "a call that times out during a shutdown is reported as unconfirmed" {
+  with_service(() => {
+    set_peer("texts", :stall)
+    command = start_command("choir.csv --rate 1 --per 1h")
+    announce(command, altos)
+    wait(1s)
+    command.signal(:term)
+    expect command.wait_for_exit(10s) == 1
+    expect command.stdout().lines() == [
+      "Still owed 2 messages:",
+      "- Ann (+441): r1 is at crypt. No notice is confirmed. A message naming crypt may have arrived.",
+      "- Bea (+442): r1 is at crypt. No notice is confirmed.",
+    ]
+  })
+}
+
+test "a venue change that comes with the signal, or during the last calls, is in the report" {
+  with_service(() => {
+    Peers.reply_delay = each(0s, 5s)
+    command = start_command("choir.csv")
+    announce(command, altos)
+    wait(1s)
+    command.signal(:term)
+    wait(10ms + Peers.reply_delay / 2)
+    announce(command, move_to("hall"))
+    expect command.wait_for_exit(10s) == 1
+    expect command.stdout().lines() == [
+      "Still owed 2 messages:",
+      "- Ann (+441): r1 is at hall. Last told crypt.",
+      "- Bea (+442): r1 is at hall. Last told crypt.",
+    ]
+  })
+}
+
+test "it waits for announcements until it's stopped" {
+  with_service(() => {
+    command = start_command("choir.csv")
+    wait(1h)
+    announce(command, altos)
+    wait(1h)
+    command.signal(:int)
+    expect command.wait_for_exit(1s) == 0 and command.stdout() == all_clear
+    expect told() == ["crypt", "crypt", "", ""]
+    expect command.stderr().contains("stopped reading after 1 line of input")
   })
 }
 

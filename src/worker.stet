@@ -1,6 +1,7 @@
 // Runs a Dispatch against the real world: one task reads announcements, and several make calls.
 import io
 import rate_limit
+import sockets { SignalQueue }
 import system
 import tasks
 import ./announcements
@@ -12,6 +13,9 @@ import ./report { Report }
 
 pub data Limits { parallel_calls: Size, rate: rate_limit.WindowLimit }
 
+// Lines that were written just before a signal may still be in the pipe.
+const time_for_last_input = 100ms
+
 // Woken whenever a sender may have something new to do.
 const changed = tasks.Notify.new()
 
@@ -19,6 +23,8 @@ const changed = tasks.Notify.new()
 shared port Desk = State {
   read_line,
   end_input,
+  is_reading,
+  lines_read,
   next_turn,
   start_call,
   settle,
@@ -37,10 +43,27 @@ type State {
 
 type Turn = call(RecipientId) | wait(Duration) | finished
 
-// Returns once the input has ended and every message is settled.
-pub fn run(take start: Dispatch, service: Service, limits: Limits) -> Report {
+// Returns once the input has ended and every message is settled, or else once a signal has come
+// and the calls under way have ended.
+pub fn run(take start: Dispatch, service: Service, limits: Limits, signals: SignalQueue) -> Report {
   with Desk = State { dispatch: start }, Pace = rate_limit.Limiter.new(limits.rate) {
-    _ = tasks.all(read_input, () => tasks.each_index(limits.parallel_calls, _ => send_all(service)))
+    // The reader outlasts the senders, so that the report allows for a last-minute venue change.
+    tasks.cancel_when(
+      () => {
+        tasks.cancel_when(
+          () => tasks.each_index(limits.parallel_calls, _ => send_all(service)),
+          () => if signals.next() is not none {
+            log("stopping once the calls under way have ended")
+          },
+        )
+        _ = changed.wait_until(time_for_last_input, () => not Desk.is_reading())
+      },
+      () => {
+        read_input()
+        _ = tasks.sleep(forever)
+      },
+    )
+
     Desk.report()
   }
 }
@@ -49,6 +72,10 @@ fn read_input() {
   io.each_stdin_line(line => {
     if Desk.read_line(line) is some(problem) { log(problem) }
   }) catch e {
+    if tasks.is_canceled() {
+      return log("stopped reading after {Desk.lines_read().with_noun("line", "lines")} of input")
+    }
+
     log("can't read more announcements: {e}")
     return Desk.end_input("the rest couldn't be read: {e}")
   }
@@ -57,7 +84,7 @@ fn read_input() {
 }
 
 fn send_all(service: Service) {
-  loop {
+  while not tasks.is_canceled() {
     match Desk.next_turn() {
       :call(id) => make_call(service, id)
       :wait(time) => _ = changed.wait(time)
@@ -71,10 +98,14 @@ fn make_call(service: Service, id: RecipientId) {
   claim before Service.call(_, _) { rate_limit.wait_for_turn returned _ }
   claim Service.call.calls.size <= 1
 
-  // The message is written after the wait, since the venue may change during it.
+  // The message is written after the wait, since the venue may change during it. Only a shutdown
+  // ends the wait early, and then the singer is left for the report.
   rate_limit.wait_for_turn(Pace) catch _ { return }
+  if tasks.is_canceled() { return }
   request = Desk.start_call(id) else return
-  match service.call(request) {
+
+  // A shutdown lets the call finish. The service's own timeout still limits it.
+  match tasks.uncanceled(forever, () => service.call(request)) {
     :settled(fate) => {
       Desk.settle(id, fate)
       log("{request.to}: {fate.name}: {request.text}")
@@ -112,6 +143,9 @@ fn State.end_input(edit self, take problem: Text?) {
   if problem is some(text) { @problems.push(text) }
   changed.wake_all()
 }
+
+fn State.is_reading(self) -> Bool { @is_input_open }
+fn State.lines_read(self) -> Int { @line_count }
 
 fn State.next_turn(edit self) -> Turn {
   now = Clock.monotonic()
