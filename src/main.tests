@@ -1,5 +1,6 @@
 // These tests run the real main against a fake service, on a simulated network and clock.
 import json
+import sim
 import unix
 import server/scenarios {
   Behavior, CommandResult, FakeResponse, HostProcess, PeerRequest, Peers, checkpoint, peer_address,
@@ -311,5 +312,73 @@ test "a report that can't be written goes to standard error" {
     announce(command, altos)
     command.close_input()
     expect command.wait_for_exit(1m) == 3 and command.stderr().contains("- Ann (+441)")
+  })
+}
+
+// ## Faults
+// The fake's phones check each message as it arrives, so a repeat or a misplaced correction fails
+// these tests too.
+
+// A killed command can't report, and nothing is saved for another to carry on from.
+const fatal_faults: [sim.FaultKind] = [:crash, :power_loss]
+
+// Standard input can fail too, and the report then says that the rest is unread. If standard output
+// fails as well, only the exit code is certain, since the copy on standard error can also fail.
+fn expect_unread_input(command: HostProcess) {
+  exit_code = command.wait_for_exit(10m)
+  report = "{all_clear}Input that wasn't acted on:\n- the rest couldn't be read"
+  if command.stderr().contains("can't write the report") {
+    expect exit_code == 3
+  } else {
+    expect exit_code == 1 and command.stdout().starts_with(report)
+  }
+}
+
+test "whatever the network does, everyone ends up with the last venue" {
+  with_service(() => {
+    command = start_command("choir.csv --timeout 1s")
+    last = each("school", "crypt")
+    simulate(except: fatal_faults, () => {
+      announce(command, altos)
+      for venue in ["hall", last] {
+        wait(700ms)
+        announce(command, move_to(venue))
+      }
+
+      wait(2s)
+    })
+
+    if command.stderr().contains("can't use the roster") {
+      expect command.exit_code() == 2 and Peers.arrivals.is_empty()
+      return
+    }
+
+    if command.stderr().contains("can't read more announcements") {
+      return expect_unread_input(command)
+    }
+
+    expect_all_clear(command)
+    wait(30s)  // Late calls may still arrive.
+    expect told()[..2].all(venues => venues.ends_with(last))
+  })
+}
+
+test "whenever it's stopped, each singer has the right venue or is in the report" (stop_after: u8) {
+  with_service(() => {
+    command = start_command("choir.csv --timeout 1s --parallel 2 --rate 3")
+    set_peer("texts", :flaky(40), optional: true)
+    announce(command, everyone)
+    wait(500ms)
+    announce(command, move_to("hall"))
+    wait(30ms * Int(stop_after))
+    command.signal(:term)
+    exit_code = command.wait_for_exit(2s)
+
+    wait(40s)  // Late calls may still arrive.
+    report = command.stdout()
+    expect exit_code == if report == all_clear { 0 } else { 1 }
+    for position, name in ["Ann", "Bea", "Cal", "Dov"] {
+      expect told()[position].ends_with("hall") or report.contains("- {name} ")
+    }
   })
 }
