@@ -16,3 +16,24 @@
    is named in the report.
 5. A shutdown starts no new call, and lets the calls under way finish.
 6. The messaging service is never called faster, or more at once, than the manager allowed.
+
+## Other rules
+- A call with no receipt is tried again after 1 s, doubling up to 1 minute, less up to half at
+  random. It's never given up on, even after a 401, so only a signal ends a run whose service is down.
+- A `Retry-After` on a failed call holds back all calls for that long, up to a day. A 429 without
+  one holds them back for 1 s.
+- Retries and withdrawals count against the rate. Each call counts for a tenth longer than `--per`,
+  or 1 s longer if that's less, to allow for delays in the network.
+- Singers are called first come, first served, so a correction waits behind notices already queued.
+- If the venue changes back before a singer's correction is delivered, they get nothing.
+- A refused message isn't tried again unless the venue changes. The singer is reported as owed.
+- Rows with the same name and address are one singer, who gets one notice however many of their
+  sections are called. Names and sections ignore case. Ids, venues and addresses don't. Spaces
+  around any of them are dropped.
+- A roster with no singers, or with a row that lacks a name, a section or an address, is refused.
+- An announcement is refused whole if it's malformed, has an unknown field, names a section that
+  isn't in the roster, announces an id again, or moves an unknown one. It's logged at once and
+  listed in the report, and later lines still count. Blank lines are skipped.
+- After a signal, input is still read until 100 ms after the last call ends, so that the report
+  covers it. Further signals are ignored.
+- If the report can't be written to standard output, it's printed on standard error.
