@@ -75,6 +75,7 @@ pub fn Conversation.next_call(edit self, venue: Str) -> Call? {
     == (old @unsettled is none and (@told == venue or old @refused_venue == venue))
   claim @confirmed == old @confirmed
   claim @unsettled == result?.message
+  claim @refused_venue is none or @refused_venue == old @refused_venue
 
   // A venue that's out of date is never sent, and a message that's still right is never withdrawn.
   claim if result is some(call) { (call.action is :send) == (call.message.venue == venue) }
