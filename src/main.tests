@@ -57,6 +57,22 @@ fn with_service(scene: fn()) {
 
 fn announce(command: HostProcess, line: Str) { command.type_text("{line}\n") }
 
+// Announces this many rehearsals, each for all four singers.
+fn announce_days(command: HostProcess, count: Int) {
+  for day in 0..count {
+    announce(command, everyone.replace("r1", "r{day}").replace("monday", "day {day}"))
+  }
+}
+
+// Expects that the calls came `count` at a time, with `period` from each burst to the next.
+fn expect_bursts(count: Int, period: Duration) {
+  times = Peers.arrivals
+  expect times[count - 1] - times[0] < 50ms
+  for i in count..times.size {
+    expect period - 20ms <= times[i] - times[i - count] <= period + 20ms
+  }
+}
+
 fn expect_all_clear(command: HostProcess) {
   command.close_input()
   expect command.wait_for_exit(10m) == 0
@@ -120,6 +136,16 @@ test "a notice that timed out is corrected only if it arrived" {
   })
 }
 
+test "a second run's notices aren't taken for repeats of the first's" {
+  with_service(() => {
+    for day in ["monday", "friday"] {
+      run = run_command("choir.csv", input: altos.replace("monday", day))
+      expect run.exit_code == 0 and run.stdout == all_clear
+      expect ["+441", "+442"].all(address => Peers.phones.venues_told(address, day) == ["crypt"])
+    }
+  })
+}
+
 test "a failing service is tried until it recovers" {
   with_service(() => {
     set_peer("texts", each(:down, :drop, :status(500), :status(401)))
@@ -142,6 +168,42 @@ test "several calls are under way at once, but no more than --parallel" {
     wait(1500ms)
     expect Peers.arrivals.size == 3
     expect_all_clear(command)
+  })
+}
+
+// ## The defaults
+
+test "by default, four calls are under way at once" {
+  with_service(() => {
+    Peers.reply_delay = 8s
+    command = start_command("choir.csv")
+    announce_days(command, 2)
+    wait(7s)
+    expect Peers.arrivals.size == 4
+    expect_all_clear(command)
+  })
+}
+
+test "by default, five calls start in a second" {
+  with_service(() => {
+    command = start_command("choir.csv")
+    announce_days(command, 4)
+    expect_all_clear(command)
+    expect Peers.arrivals.size == 16
+    expect_bursts(5, 1100ms)
+  })
+}
+
+test "by default, a call is given ten seconds" {
+  with_service(() => {
+    is_in_time = each(true, false)
+    Peers.reply_delay = if is_in_time { 9900ms } else { 10100ms }
+    command = start_command("choir.csv")
+    announce(command, altos)
+    wait(1s)
+    Peers.reply_delay = 0s
+    expect_all_clear(command)
+    expect Peers.arrivals.size == if is_in_time { 2 } else { 4 }
   })
 }
 

@@ -96,5 +96,14 @@ def a_signal_lets_calls_finish_even_if_the_log_is_closed():
     assert service.call_count == 2
 
 
+def a_second_run_has_keys_of_its_own():
+    service.reset(lambda _: 0)
+    for _ in range(2):
+        assert finish(start(1, "")) == (0, "Nobody is owed a message.\n")
+    notice = "Hi S0. There's a rehearsal (Monday): it's at Crypt."
+    assert service.inboxes == {"+0": [notice, notice]}, service.inboxes
+
+
 a_large_choir_is_moved_while_calls_time_out()
 a_signal_lets_calls_finish_even_if_the_log_is_closed()
+a_second_run_has_keys_of_its_own()
