@@ -53,3 +53,11 @@ test "an announcement that doesn't fit is refused whole" {
   expect ledger.owed_names() == ["r1 Ann", "r1 Bea"]
   expect ledger.apply(rehearsal("r2", "Hall", ["bass"])).size == 1
 }
+
+test "ids and venues keep their case, and lose the spaces around them" {
+  var ledger = Ledger.new(choir())
+  for id in ledger.apply(rehearsal(" R1 ", "Crypt", ["bass"])) { ledger.deliver(id) }
+  for id in ledger.apply(rehearsal("r1", "Crypt", ["bass"])) { ledger.deliver(id) }
+  _ = ledger.apply(venue_change("R1", "crypt"))
+  expect ledger.owed_names() == ["R1 Dov"]
+}

@@ -160,6 +160,21 @@ test "a failing service is tried until it recovers" {
   })
 }
 
+test "calls that failed together are tried again within a second, and not all together" {
+  with_service(() => {
+    Peers.reply_delay = 5s
+    command = start_command("choir.csv --timeout 2s")
+    announce(command, everyone)
+    wait(1s)
+    Peers.reply_delay = 0s
+    expect_all_clear(command)
+
+    times = Peers.arrivals
+    expect times.size == 8 and times[7] - times[4] > 20ms
+    expect times[4..].all(time => 2480ms <= time - times[0] <= 3020ms)
+  })
+}
+
 test "several calls are under way at once, but no more than --parallel" {
   with_service(() => {
     Peers.reply_delay = 2s
@@ -223,6 +238,31 @@ test "notices, retries and withdrawals all count against --rate" {
     times = Peers.arrivals
     expect times.size >= 16 and times[2] - times[0] < 1s
     expect every i in 3..times.size { times[i] - times[i - 3] >= 10s }
+  })
+}
+
+test "a call counts for a tenth longer than --per, but at most a second longer" {
+  with_service(() => {
+    (per, period) = each((5s, 5500ms), (1m, 61s))
+    command = start_command("choir.csv --rate 2 --per {per}")
+    announce_days(command, 2)
+    expect_all_clear(command)
+    expect Peers.arrivals.size == 8
+    expect_bursts(2, period)
+  })
+}
+
+test "a correction that's no longer needed doesn't use up a turn" {
+  with_service(() => {
+    command = start_command("choir.csv --rate 4 --per 10s")
+    announce(command, everyone)
+    wait(1m)
+    announce(command, "{move_to("hall")}\n{move_to("crypt")}")
+    wait(1s)
+    announce_days(command, 1)
+    wait(1s)
+    expect Peers.arrivals.size == 8 and told() == ["crypt", "crypt", "crypt", "crypt"]
+    expect_all_clear(command)
   })
 }
 
@@ -314,6 +354,17 @@ test "a venue change that comes with the signal, or during the last calls, is in
   })
 }
 
+test "after a signal, it waits 100 ms for more input and no longer" {
+  with_service(() => {
+    command = start_command("choir.csv")
+    wait(1s)
+    command.signal(:term)
+    wait(90ms)
+    expect command.exit_code() is none
+    expect command.wait_for_exit(20ms) == 0
+  })
+}
+
 test "it waits for announcements until it's stopped" {
   with_service(() => {
     command = start_command("choir.csv")
@@ -348,6 +399,15 @@ test "a bad line is reported, and the lines after it still count" {
     expect run.exit_code == 1 and run.stderr.contains(problem)
     expect run.stdout == "{all_clear}Input that wasn't acted on:\n- {problem}\n"
     expect told() == ["crypt", "crypt", "", ""]
+  })
+}
+
+test "blank lines are skipped, but count toward a bad line's number" {
+  with_service(() => {
+    run = run_command("choir.csv", input: "\n \t\r\n{altos}\n{altos}")
+    problem = `line 4: the rehearsal "r1" has already been announced`
+    expect run.exit_code == 1
+    expect run.stdout == "{all_clear}Input that wasn't acted on:\n- {problem}\n"
   })
 }
 

@@ -43,3 +43,9 @@ test "a 429 that names no delay asks for a second's pause" {
   expect outcome_after(web.reply(429))
     == :unknown(Failure { reason: "the service answered 429", pause: 1s })
 }
+
+test "a Retry-After is heeded up to a day" {
+  (seconds, pause) = each((86_399, 24h - 1s), (86_401, 24h))
+  expect outcome_after(web.reply(503, headers: [("retry-after", "{seconds}")]))
+    == :unknown(Failure { reason: "the service answered 503", pause })
+}

@@ -26,6 +26,10 @@ test "singers may share a name or an address" {
   expect names_in("Ann,alto,1\nAnn,alto,2\nBo,alto,1\n", ["alto"]) == ["Ann", "Ann", "Bo"]
 }
 
+test "addresses that differ in case are different addresses" {
+  expect names_in("Ann,alto,@ann\nAnn,alto,@Ann\n", ["alto"]) == ["Ann", "Ann"]
+}
+
 test "a spreadsheet's export is read as it is" {
   roster = parse("\u{feff}Address, Name,Paid,Section\r\n+44 1,\"Lee, Ann\",yes,Alto\r\n,,,\r\n")
   expect roster.singers_in(["alto"]) == [Singer { name: "Lee, Ann", address: "+44 1" }]
