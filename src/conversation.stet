@@ -50,8 +50,12 @@ spec fn makes_sense(inbox: [Message]) -> Bool {
   }
 }
 
+pub spec fn Conversation.is_new(self) -> Bool {
+  @confirmed.is_empty() and @unsettled is none and @refused_venue is none
+}
+
 pub fn Conversation.new() -> Conversation {
-  claim result.confirmed.is_empty() and result.unsettled is none and result.refused_venue is none
+  claim result.is_new()
 
   Conversation {}
 }

@@ -12,24 +12,117 @@ pub data Rehearsal { id: Text, when: Text, venue: Text, recipients: List<Recipie
 pub data RecipientId { rehearsal: Size, position: Size }
 
 pub type Ledger {
-  roster: Roster,
+  pub readonly roster: Roster,
   pub readonly rehearsals: List<Rehearsal> = [],
   positions: Map<Text, Size> = Map(),  // of each rehearsal, by its id
 }
+  // An id finds its own rehearsal, so no two rehearsals have the same one.
+  claim every position, rehearsal in @rehearsals { @positions.get(rehearsal.id) == position }
+  claim every id, position in @positions {
+    position < @rehearsals.size and @rehearsals[position].id == id
+  }
 
-pub fn Ledger.new(take singers: Roster) -> Ledger { Ledger { roster: singers } }
+pub spec fn Ledger.has(self, id: RecipientId) -> Bool {
+  id.rehearsal < @rehearsals.size and id.position < @rehearsals[id.rehearsal].recipients.size
+}
 
-// Returns the recipients of the rehearsal that the announcement is about. A refused announcement
-// changes nothing.
+spec fn Ledger.has_rehearsal(self, id: Str) -> Bool {
+  any rehearsal in @rehearsals { rehearsal.id == id }
+}
+
+// The rehearsal is as announced, and is for the singers of those sections, once each. None of them
+// has been sent anything.
+spec fn is_as_announced(rehearsal: Rehearsal, announced: NewRehearsal, choir: Roster) -> Bool {
+  recipients = rehearsal.recipients
+  rehearsal.id == unicode.trim(announced.id)
+    and rehearsal.when == unicode.trim(announced.when)
+    and rehearsal.venue == unicode.trim(announced.venue)
+    and (every singer: Singer {
+      (any recipient in recipients { recipient.singer == singer })
+        == choir.is_in_any(singer, announced.sections)
+    })
+    and (every j in 0..recipients.size {
+      every i in 0..j { recipients[i].singer != recipients[j].singer }
+    })
+    and every recipient in recipients { recipient.conversation.is_new() }
+}
+
+pub fn Ledger.new(take singers: Roster) -> Ledger {
+  claim result.roster == singers and result.rehearsals.is_empty()
+
+  Ledger { roster: singers }
+}
+
+// Returns the recipients of the rehearsal that the announcement is about.
 pub fn Ledger.apply(edit self, announcement: Announcement) -> List<RecipientId> {
+  // A refused announcement changes nothing.
+  claim if fails { identical(self, old self) }
+  claim @roster == old @roster
+
+  // A rehearsal is accepted just if its id is new and each section has a singer. It's added to the
+  // others, which stay as they were.
+  claim if announcement is :rehearsal(announced) {
+    succeeds
+      == (not (old self).has_rehearsal(unicode.trim(announced.id))
+        and every section in announced.sections { @roster.has_section(section) })
+  }
+
+  claim if succeeds and announcement is :rehearsal(announced) {
+    @rehearsals.size == old @rehearsals.size + 1
+      and (every i, earlier in old @rehearsals { @rehearsals[i] == earlier })
+      and is_as_announced(@rehearsals[old @rehearsals.size], announced, @roster)
+  }
+
+  // A venue change is accepted just if its rehearsal is known. It moves that one and no other, and
+  // changes nothing else.
+  claim if announcement is :venue_change(change) {
+    succeeds == (old self).has_rehearsal(unicode.trim(change.id))
+  }
+
+  claim if announcement is :venue_change(change) {
+    @rehearsals.size == old @rehearsals.size and every i, earlier in old @rehearsals {
+      if earlier.id == unicode.trim(change.id) {
+        @rehearsals[i] == Rehearsal { ..earlier, venue: unicode.trim(change.venue) }
+      } else {
+        @rehearsals[i] == earlier
+      }
+    }
+  }
+
+  claim if succeeds {
+    every id: RecipientId {
+      result.has(id) == (@has(id) and @rehearsals[id.rehearsal].id == id_in(announcement))
+    }
+  }
+
   rehearsal = match announcement {
     :rehearsal(announced) => @add_rehearsal(announced)
     :venue_change(change) => @change_venue(change)
   }
 
-  List.filled_by(@rehearsals[rehearsal].recipients.size, position => {
+  prove every i, listed in @rehearsals { (listed.id == id_in(announcement)) == (i == rehearsal) }
+  @recipients_of(rehearsal)
+}
+
+spec fn id_in(announcement: Announcement) -> Str {
+  match announcement {
+    :rehearsal(announced) => unicode.trim(announced.id)
+    :venue_change(change) => unicode.trim(change.id)
+  }
+}
+
+fn Ledger.recipients_of(self, rehearsal: Size) -> List<RecipientId> {
+  claim every id: RecipientId { result.has(id) == (@has(id) and id.rehearsal == rehearsal) }
+
+  ids = List.filled_by(@rehearsals[rehearsal].recipients.size, position => {
     RecipientId { rehearsal, position }
   })
+
+  prove every id: RecipientId {
+    if @has(id) and id.rehearsal == rehearsal { ids[id.position] == id }
+  }
+
+  ids
 }
 
 fn Ledger.add_rehearsal(edit self, announced: NewRehearsal) -> Size {
