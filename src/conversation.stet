@@ -67,8 +67,15 @@ pub fn Conversation.is_owed(self, venue: Str) -> Bool {
   @told != venue or @unsettled is not none
 }
 
+// The singer is known to have this venue as their latest word, or else the service refused it.
+pub spec fn Conversation.is_done(self, venue: Str) -> Bool {
+  @unsettled is none and (last_venue(@confirmed) == venue or @refused_venue == venue)
+}
+
 // A singer whose message was refused is still owed it, but asking again wouldn't help.
 pub fn Conversation.needs_call(self, venue: Str) -> Bool {
+  claim result == not @is_done(venue)
+
   @unsettled is not none or (@told != venue and @refused_venue != venue)
 }
 
@@ -104,15 +111,22 @@ pub fn Conversation.next_call(edit self, venue: Str) -> Call? {
   Call { action: :send, message }
 }
 
+// The message that was unsettled counts as told only if it was delivered, and as refused only if
+// it was refused.
+pub spec fn Conversation.is_after_receipt(self, earlier: Conversation, fate: Fate) -> Bool {
+  message = earlier.unsettled else return false
+  @unsettled is none
+    and @message_count == earlier.message_count
+    and @confirmed
+      == (if fate is :delivered { earlier.confirmed + [message] } else { earlier.confirmed })
+    and @refused_venue
+      == (if fate is :refused { some(message.venue) } else { earlier.refused_venue })
+}
+
 // Records what the service says became of the unsettled message.
 pub fn Conversation.settle(edit self, fate: Fate) {
   require @unsettled is not none
-  claim @unsettled is none and @message_count == old @message_count
-  claim if old @unsettled is some(message) {
-    @confirmed == (if fate is :delivered { old @confirmed + [message] } else { old @confirmed })
-      and @refused_venue
-        == (if fate is :refused { some(message.venue) } else { old @refused_venue })
-  }
+  claim @is_after_receipt(old self, fate)
 
   message = @unsettled.take() else panic("there's an unsettled message")
   match fate {

@@ -161,7 +161,30 @@ pub fn Ledger.recipient(self, id: RecipientId) -> read Recipient {
   @rehearsals[id.rehearsal].recipients[id.position]
 }
 
+pub spec fn Ledger.is_done(self, id: RecipientId) -> Bool {
+  @recipient(id).conversation.is_done(@rehearsals[id.rehearsal].venue)
+}
+
+// Nothing has changed since `earlier`, except perhaps the conversation with this recipient.
+pub spec fn Ledger.is_same_but_for(self, earlier: Ledger, id: RecipientId) -> Bool {
+  @roster == earlier.roster
+    and @rehearsals.size == earlier.rehearsals.size
+    and every i, was in earlier.rehearsals {
+      now = @rehearsals[i]
+      now.id == was.id
+        and now.when == was.when
+        and now.venue == was.venue
+        and now.recipients.size == was.recipients.size
+        and every j, other in was.recipients {
+          now.recipients[j].singer == other.singer
+            and ((i == id.rehearsal and j == id.position) or now.recipients[j] == other)
+        }
+    }
+}
+
 pub fn Ledger.needs_call(self, id: RecipientId) -> Bool {
+  claim result == not @is_done(id)
+
   @recipient(id).conversation.needs_call(@rehearsals[id.rehearsal].venue)
 }
 
@@ -171,11 +194,20 @@ pub fn Ledger.next_call(edit self, id: RecipientId) -> Call? {
     (call.action is :send) == (call.message.venue == @rehearsals[id.rehearsal].venue)
   }
 
+  claim (result is none) == (old self).is_done(id)
+  claim @is_same_but_for(old self, id)
+  claim @recipient(id).conversation.unsettled == result?.message
+  claim @recipient(id).conversation.confirmed == (old self).recipient(id).conversation.confirmed
+
   edit rehearsal = @rehearsals[id.rehearsal]
   rehearsal.recipients[id.position].conversation.next_call(rehearsal.venue)
 }
 
 pub fn Ledger.settle(edit self, id: RecipientId, fate: Fate) {
+  // A receipt settles this recipient's message, and nobody else's.
+  claim @recipient(id).conversation.is_after_receipt((old self).recipient(id).conversation, fate)
+  claim @is_same_but_for(old self, id)
+
   @rehearsals[id.rehearsal].recipients[id.position].conversation.settle(fate)
 }
 
