@@ -26,8 +26,33 @@ pub spec fn Ledger.has(self, id: RecipientId) -> Bool {
   id.rehearsal < @rehearsals.size and id.position < @rehearsals[id.rehearsal].recipients.size
 }
 
-spec fn Ledger.has_rehearsal(self, id: Str) -> Bool {
-  any rehearsal in @rehearsals { rehearsal.id == id }
+// A rehearsal needs a new id, and a singer in each of its sections. A venue change needs a known
+// id.
+pub spec fn Ledger.accepts(self, announcement: Announcement) -> Bool {
+  is_known = any rehearsal in @rehearsals { rehearsal.id == id_in(announcement) }
+  match announcement {
+    :rehearsal(announced) => not is_known
+      and every section in announced.sections { @roster.has_section(section) }
+    :venue_change(_) => is_known
+  }
+}
+
+// A rehearsal is added to the others, and a venue change moves its own rehearsal and no other.
+// Nothing else has changed since `earlier`.
+pub spec fn Ledger.is_after(self, earlier: Ledger, announcement: Announcement) -> Bool {
+  count = earlier.rehearsals.size
+  @roster == earlier.roster and match announcement {
+    :rehearsal(announced) => @rehearsals.size == count + 1
+      and is_as_announced(@rehearsals[count], announced, @roster)
+      and every i, was in earlier.rehearsals { @rehearsals[i] == was }
+    :venue_change(change) => @rehearsals.size == count and every i, was in earlier.rehearsals {
+      if was.id == unicode.trim(change.id) {
+        @rehearsals[i] == Rehearsal { ..was, venue: unicode.trim(change.venue) }
+      } else {
+        @rehearsals[i] == was
+      }
+    }
+  }
 }
 
 // The rehearsal is as announced, and is for the singers of those sections, once each. None of them
@@ -55,40 +80,8 @@ pub fn Ledger.new(take singers: Roster) -> Ledger {
 
 // Returns the recipients of the rehearsal that the announcement is about.
 pub fn Ledger.apply(edit self, announcement: Announcement) -> List<RecipientId> {
-  // A refused announcement changes nothing.
-  claim if fails { identical(self, old self) }
-  claim @roster == old @roster
-
-  // A rehearsal is accepted just if its id is new and each section has a singer. It's added to the
-  // others, which stay as they were.
-  claim if announcement is :rehearsal(announced) {
-    succeeds
-      == (not (old self).has_rehearsal(unicode.trim(announced.id))
-        and every section in announced.sections { @roster.has_section(section) })
-  }
-
-  claim if succeeds and announcement is :rehearsal(announced) {
-    @rehearsals.size == old @rehearsals.size + 1
-      and (every i, earlier in old @rehearsals { @rehearsals[i] == earlier })
-      and is_as_announced(@rehearsals[old @rehearsals.size], announced, @roster)
-  }
-
-  // A venue change is accepted just if its rehearsal is known. It moves that one and no other, and
-  // changes nothing else.
-  claim if announcement is :venue_change(change) {
-    succeeds == (old self).has_rehearsal(unicode.trim(change.id))
-  }
-
-  claim if announcement is :venue_change(change) {
-    @rehearsals.size == old @rehearsals.size and every i, earlier in old @rehearsals {
-      if earlier.id == unicode.trim(change.id) {
-        @rehearsals[i] == Rehearsal { ..earlier, venue: unicode.trim(change.venue) }
-      } else {
-        @rehearsals[i] == earlier
-      }
-    }
-  }
-
+  claim succeeds == (old self).accepts(announcement)
+  claim if succeeds { @is_after(old self, announcement) } else { identical(self, old self) }
   claim if succeeds {
     every id: RecipientId {
       result.has(id) == (@has(id) and @rehearsals[id.rehearsal].id == id_in(announcement))
@@ -162,7 +155,8 @@ pub fn Ledger.recipient(self, id: RecipientId) -> read Recipient {
 }
 
 pub spec fn Ledger.is_done(self, id: RecipientId) -> Bool {
-  @recipient(id).conversation.is_done(@rehearsals[id.rehearsal].venue)
+  rehearsal = @rehearsals[id.rehearsal]
+  rehearsal.recipients[id.position].conversation.is_done(rehearsal.venue)
 }
 
 // Nothing has changed since `earlier`, except perhaps the conversation with this recipient.
@@ -195,6 +189,7 @@ pub fn Ledger.next_call(edit self, id: RecipientId) -> Call? {
   }
 
   claim (result is none) == (old self).is_done(id)
+  claim if result is none { @is_done(id) }
   claim @is_same_but_for(old self, id)
   claim @recipient(id).conversation.unsettled == result?.message
   claim @recipient(id).conversation.confirmed == (old self).recipient(id).conversation.confirmed
