@@ -23,6 +23,7 @@ pub type Conversation {
 }
   claim @told == last_venue(@confirmed)
   claim every message in @confirmed { message.number <= @message_count }
+  claim @message_count >= if @unsettled is none { 0 } else { 1 }
 
   // The singer's messages make sense, whether or not the unsettled one has arrived.
   claim makes_sense(@confirmed)

@@ -4,11 +4,20 @@
 import ./agenda { Agenda }
 import ./announcements { Announcement }
 import ./conversation { Fate, Message }
-import ./ledger { Ledger, RecipientId }
+import ./ledger { Ledger, Recipient, RecipientId }
+import ./message_keys { keys_differ, message_key }
 import ./messaging { Request }
 import ./roster { Roster }
 
-pub type Dispatch { run_id: Text, pub readonly ledger: Ledger, pub readonly agenda: Agenda }
+// A request that `start_call` returned, and the message that it was about.
+data Started { id: RecipientId, message: Message, request: Request }
+
+pub type Dispatch {
+  run_id: Text,
+  pub readonly ledger: Ledger,
+  pub readonly agenda: Agenda,
+  started: ProofOnly<List<Started>> = proof_only([]),
+}
   // Nobody is dropped: whoever needs a call is waiting for their turn, or is with a sender.
   claim every id: RecipientId {
     if @agenda.status(id) is :absent {
@@ -17,6 +26,33 @@ pub type Dispatch { run_id: Text, pub readonly ledger: Ledger, pub readonly agen
       @ledger.has(id)
     }
   }
+
+  // Two different messages never share a key, so the service takes neither for a repeat. Every call
+  // about one message has the same key, so it's delivered once.
+  claim every a in @started {
+    every b in @started {
+      (a.request.key == b.request.key) == (a.id == b.id and a.message == b.message)
+    }
+  }
+
+  claim every call in @started { is_made_from(call, @ledger, @run_id) }
+  claim every method { (old @started).is_prefix_of(@started) }
+
+// The request has its own recipient's address and name, and its own rehearsal's time. The number of
+// its message is used up, and no other message has it.
+spec fn is_made_from(call: Started, book: Ledger, run_id: Str) -> Bool {
+  Started { id, message, request } = call
+  if not book.has(id) { return false }
+  rehearsal = book.rehearsals[id.rehearsal]
+  Recipient { singer, conversation: so_far } = rehearsal.recipients[id.position]
+  request.key == message_key(run_id, id, message.number)
+    and request.to == singer.address
+    and request.text == wording(singer.name, rehearsal.when, message)
+    and 0 < message.number <= so_far.message_count
+    and if so_far.unsettled is some(latest) and latest.number == message.number {
+      latest == message
+    }
+}
 
 pub spec fn Dispatch.is_taken(self, id: RecipientId) -> Bool { @agenda.status(id) is :taken }
 
@@ -92,18 +128,42 @@ pub fn Dispatch.start_call(edit self, id: RecipientId) -> Request? {
   claim @is_taken(id) == (result is not none) and @has_same_taken(old self, but: id)
   claim @ledger.is_same_but_for(old @ledger, id)
 
+  // Nobody counts as told by a call that has only started, and a message in doubt isn't replaced.
+  spec was = (old @ledger).recipient(id).conversation
+  claim @ledger.recipient(id).conversation.confirmed == was.confirmed
+  claim was.unsettled is none or @ledger.recipient(id).conversation.unsettled == was.unsettled
+
+  // The request is about the message that's now unsettled. It sends that if it has the current
+  // venue, and otherwise withdraws it.
+  claim if result is some(request) {
+    @ledger.recipient(id).conversation.unsettled is some(message)
+      and @started == old @started + [Started { id, message, request }]
+      and (request.action is :send) == (message.venue == @ledger.rehearsals[id.rehearsal].venue)
+  }
+
   call = @ledger.next_call(id) else {
     @agenda.release(id)
     return none
   }
 
   singer = @ledger.recipient(id).singer
-  Request {
+  request = Request {
     action: call.action,
-    key: "{@run_id}-{id.rehearsal}-{id.position}-{call.message.number}",
+    key: message_key(@run_id, id, call.message.number),
     to: singer.address,
     text: wording(singer.name, @ledger.rehearsals[id.rehearsal].when, call.message),
   }
+
+  prove every earlier in @started {
+    if earlier.request.key == request.key {
+      earlier.id == id and earlier.message.number == call.message.number
+    }
+  } by {
+    keys_differ(@run_id, earlier.id, earlier.message.number, @run_id, id, call.message.number)
+  }
+
+  @started = proof_only(@started + [Started { id, message: call.message, request }])
+  request
 }
 
 pub fn Dispatch.settle(edit self, id: RecipientId, fate: Fate, now: MonotonicTime) {

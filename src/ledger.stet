@@ -192,7 +192,18 @@ pub fn Ledger.next_call(edit self, id: RecipientId) -> Call? {
   claim if result is none { @is_done(id) }
   claim @is_same_but_for(old self, id)
   claim @recipient(id).conversation.unsettled == result?.message
-  claim @recipient(id).conversation.confirmed == (old self).recipient(id).conversation.confirmed
+
+  // A message in doubt stays as it was, and a new one has a number that none has had.
+  spec was = (old self).recipient(id).conversation
+  claim @recipient(id).conversation.confirmed == was.confirmed
+  claim @recipient(id).conversation.message_count >= was.message_count
+  claim if result is some(call) {
+    if was.unsettled is some(message) {
+      call.message == message
+    } else {
+      call.message.number > was.message_count
+    }
+  }
 
   edit rehearsal = @rehearsals[id.rehearsal]
   rehearsal.recipients[id.position].conversation.next_call(rehearsal.venue)
