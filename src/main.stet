@@ -50,6 +50,13 @@ fn load_roster(file: cli.File) -> Roster {
 }
 
 fn print_report(closing: Report) -> u8 {
+  // The exit code is 0 only if nobody is owed anything and all the input was acted on. Unless it's
+  // 3, the whole report was written.
+  claim result == 3
+    or (io.printed() == closing.text().bytes
+      and result == if closing.owed.is_empty() and closing.problems.is_empty() { 0 } else { 1 })
+  claim (result == 3) == io.write_stdout failed _
+
   io.write_stdout(closing.text()) catch e {
     io.print_error(closing.text().trim_end())  // Nothing else records who is owed.
     return fail_with(:report_lost, "can't write the report: {e}")
