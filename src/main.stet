@@ -15,6 +15,9 @@ import ./report { Report }
 import ./roster { Roster }
 import ./worker
 
+// There's no way to reach the service that skips the rate limit.
+claim never uses network except [worker.make_call]
+
 // Sends rehearsal notices and venue corrections, for the announcements on standard input.
 // MESSAGING_URL and MESSAGING_TOKEN say how to reach the messaging service.
 data Options {

@@ -26,6 +26,19 @@ pub fn from_env(timeout: Duration) -> Service {
 // Makes one attempt. The client mustn't retry by itself, since each attempt counts against the
 // rate limit, and the venue may change between two.
 pub fn Service.call(self, request: Request) -> Outcome {
+  // Without `:once`, a request is sent again if a pooled connection closes under it.
+  claim web.Client.send.calls.size == 1
+  claim before web.Client.send(_, _, call) { call.effect is :once }
+  claim web.Http.send.calls.size <= 1
+
+  // Only a receipt in a 2xx response settles a message.
+  claim if result is :settled(fate) {
+    last web.Client.send returned :response(response)
+      and 200 <= response.status <= 299
+      and json.decode<Receipt>(response.body) returns receipt
+      and receipt.state == fate
+  }
+
   path: Url = "/messages/{request.key}"
   outcome_of(match request.action {
     :send => {

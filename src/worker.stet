@@ -9,7 +9,7 @@ import ./conversation { Fate }
 import ./dispatch { Dispatch }
 import ./ledger { RecipientId }
 import ./messaging { Request, Service }
-import ./report { Report }
+import ./report { Report, names_all_owed }
 
 pub data Limits { parallel_calls: Size, rate: rate_limit.WindowLimit }
 
@@ -72,7 +72,7 @@ fn read_input() {
   io.each_stdin_line(line => {
     if Desk.read_line(line) is some(problem) { log(problem) }
   }) catch e {
-    if tasks.is_canceled() {
+    if is_shutting_down() {
       return log("stopped reading after {Desk.lines_read().with_noun("line", "lines")} of input")
     }
 
@@ -84,7 +84,17 @@ fn read_input() {
 }
 
 fn send_all(service: Service) {
-  while not tasks.is_canceled() {
+  // A sender calls once about each recipient that it's given, and about nobody else.
+  claim before make_call(_, id) { last Desk.next_turn returned :call(given) and given == id }
+  claim after Desk.next_turn returned :call(given) { make_call(id: given) called }
+  claim before make_call(_, _) {
+    make_call.calls.size < Desk.next_turn.calls.count(turn => turn.result is some(:call(_)))
+  }
+
+  // It only stops at a shutdown, or when there's nothing left to do.
+  claim is_shutting_down returned true or Desk.next_turn returned :finished
+
+  while not is_shutting_down() {
     match Desk.next_turn() {
       :call(id) => make_call(service, id)
       :wait(time) => _ = changed.wait(time)
@@ -97,11 +107,42 @@ fn make_call(service: Service, id: RecipientId) {
   // Every call, whether it's a retry or a withdrawal, has a turn of the rate limit to itself.
   claim before Service.call(_, _) { rate_limit.wait_for_turn returned _ }
   claim Service.call.calls.size <= 1
+  claim never uses network except [Service.call]
+
+  // The request is this recipient's, and is written once the turn has come, unless a shutdown has.
+  claim before Desk.start_call(started) { started == id and rate_limit.wait_for_turn returned _ }
+  claim before Service.call(_, request) {
+    last is_shutting_down returned false
+      and last Desk.start_call returned some(written)
+      and written == request
+  }
+
+  // A check that came before the wait would miss a shutdown during it.
+  claim before is_shutting_down() { rate_limit.wait_for_turn returned _ }
+
+  // The call is made, unless there's a shutdown or nothing left to say.
+  claim Service.call called
+    or rate_limit.wait_for_turn failed _
+    or is_shutting_down returned true
+    or Desk.start_call returned none
+
+  // Once the call has ended, the recipient is handed back, with the service's own receipt or else
+  // for another try.
+  claim before Desk.settle(settled, fate) {
+    settled == id and last Service.call returned :settled(receipt) and receipt == fate
+  }
+
+  claim before Desk.retry_later(retried, _) {
+    retried == id and last Service.call returned :unknown(_)
+  }
+
+  claim Desk.settle.calls.size + Desk.retry_later.calls.size <= 1
+  claim after Service.call returned _ { Desk.settle called or Desk.retry_later called }
 
   // The message is written after the wait, since the venue may change during it. Only a shutdown
   // ends the wait early, and then the singer is left for the report.
   rate_limit.wait_for_turn(Pace) catch _ { return }
-  if tasks.is_canceled() { return }
+  if is_shutting_down() { return }
   request = Desk.start_call(id) else return
 
   // A shutdown lets the call finish. The service's own timeout still limits it.
@@ -121,10 +162,24 @@ fn make_call(service: Service, id: RecipientId) {
   }
 }
 
+fn is_shutting_down() -> Bool { tasks.is_canceled() }
+
 fn log(message: Str) { Log.line(system.unquoted_line(message)) }
 
 // Returns what's wrong with the line, if it's refused.
 fn State.read_line(edit self, line: [u8]) -> Text? {
+  // A line is blank, or is acted on, or else changes nothing and is kept for the report.
+  claim if line.trim().is_empty() {
+    result is none and identical(@dispatch, old @dispatch)
+  } else if announcements.parse(line) returns announcement
+      and (old @dispatch).ledger.accepts(announcement) {
+    result is none and @dispatch.ledger.is_after((old @dispatch).ledger, announcement)
+  } else {
+    result is not none and identical(@dispatch, old @dispatch)
+  }
+
+  claim @problems == if result is some(problem) { old @problems + [problem] } else { old @problems }
+
   @line_count += 1
   if line.trim().is_empty() { return none }
 
@@ -148,6 +203,14 @@ fn State.is_reading(self) -> Bool { @is_input_open }
 fn State.lines_read(self) -> Int { @line_count }
 
 fn State.next_turn(edit self) -> Turn {
+  // The senders only finish once the input has ended, and every singer has been told or refused.
+  claim if result is :finished {
+    not @is_input_open
+      and every id: RecipientId { not @dispatch.ledger.has(id) or @dispatch.ledger.is_done(id) }
+  }
+
+  claim if result is :call(id) { not (old @dispatch).is_taken(id) and @dispatch.is_taken(id) }
+
   now = Clock.monotonic()
   if @dispatch.take_due(now) is some(id) { return :call(id) }
   if @dispatch.agenda.next_due() is some(due) { return :wait(due - now) }
@@ -160,6 +223,9 @@ fn State.next_turn(edit self) -> Turn {
 fn State.start_call(edit self, id: RecipientId) -> Request? { @dispatch.start_call(id) }
 
 fn State.settle(edit self, id: RecipientId, fate: Fate) {
+  claim @dispatch.ledger.recipient(id).conversation
+    .is_after_receipt((old @dispatch).ledger.recipient(id).conversation, fate)
+
   @dispatch.settle(id, fate, Clock.monotonic())
 }
 
@@ -168,4 +234,8 @@ fn State.retry_later(edit self, id: RecipientId, chance: Int) -> Duration {
   @dispatch.retry_later(id, Clock.monotonic(), chance)
 }
 
-fn State.report(self) -> Report { Report.new(@dispatch.ledger.rehearsals, @problems) }
+fn State.report(self) -> Report {
+  claim names_all_owed(result.owed, @dispatch.ledger.rehearsals) and result.problems == @problems
+
+  Report.new(@dispatch.ledger.rehearsals, @problems)
+}
