@@ -14,14 +14,22 @@ with scenarios
 // ## The fake service
 
 // It acts on a call at once, and answers after `reply_delay`.
-shared type FakeService { phones: Phones, reply_delay: Duration = 0s, arrivals: List<Moment> = [] }
+shared type FakeService {
+  phones: Phones,
+  reply_delay: Duration = 0s,
+  arrivals: List<Moment> = [],
+  sends: List<(Text, Moment)> = [],  // the address in each PUT, and when it arrived
+}
 
 FakeService is Peers {
   fn respond(edit self, request: PeerRequest) -> FakeResponse {
     expect request.header("authorization") == "Bearer placeholder-token"
     @arrivals.push(request.at)
     state = match request.route {
-      ["PUT", "messages", key] => @phones.send(key, request.text_at("to"), request.text_at("text"))
+      ["PUT", "messages", key] => {
+        @sends.push((request.text_at("to"), request.at))
+        @phones.send(key, request.text_at("to"), request.text_at("text"))
+      }
       ["DELETE", "messages", key] => @phones.withdraw(key)
       else => return FakeResponse { status: 404 }
     }
@@ -298,6 +306,39 @@ test "Retry-After holds back every call" {
   })
 }
 
+// ## Several senders at once
+
+type Venue = crypt | hall | school
+type Moves = List<(u8, Venue)> where it.size <= 6  // how long to wait, and where to move
+type Limit = Int where 1 <= it <= 6
+
+test "however the venue moves, calls keep to the limits, and one singer's never overlap" (
+  moves: Moves,
+  parallel: Limit,
+  rate: Limit,
+) {
+  with_service(() => {
+    Peers.reply_delay = 1s
+    command = start_command("choir.csv --parallel {parallel} --rate {rate} --per 2s")
+    announce(command, everyone)
+    for (pause, venue) in moves {
+      wait(10ms * Int(pause))
+      announce(command, move_to(venue.name))
+    }
+
+    expect_all_clear(command)
+    last = moves.last()?.1 else :crypt
+    expect told().all(venues => venues.ends_with(last.name))
+
+    times = Peers.arrivals
+    for i in parallel..times.size { expect times[i] - times[i - parallel] >= 1s }
+    for i in rate..times.size { expect times[i] - times[i - rate] >= 2s }
+    for i, (address, time) in Peers.sends {
+      expect Peers.sends[..i].all(((other, earlier)) => other != address or time - earlier >= 1s)
+    }
+  })
+}
+
 // ## Shutting down
 
 test "a signal lets the calls under way finish, starts no more, and reports the rest" {
@@ -317,6 +358,19 @@ test "a signal lets the calls under way finish, starts no more, and reports the 
       "- Cal (+443): r1 is at crypt. No notice is confirmed.",
       "- Dov (+444): r1 is at crypt. No notice is confirmed.",
     ]
+  })
+}
+
+test "a signal ends a sender's wait for its turn, and that call isn't made" {
+  with_service(() => {
+    Peers.reply_delay = 5s  // The first call keeps the command running past the second's turn.
+    command = start_command("choir.csv --rate 1 --per 2s")
+    announce(command, altos)
+    wait(2100ms)
+    command.signal(:term)
+    expect command.wait_for_exit(10s) == 1 and Peers.arrivals.size == 1
+    expect command.stdout().lines()
+      == ["Still owed 1 message:", "- Bea (+442): r1 is at crypt. No notice is confirmed."]
   })
 }
 
