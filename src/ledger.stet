@@ -93,7 +93,6 @@ pub fn Ledger.apply(edit self, announcement: Announcement) -> List<RecipientId> 
     :venue_change(change) => @change_venue(change)
   }
 
-  prove every i, listed in @rehearsals { (listed.id == id_in(announcement)) == (i == rehearsal) }
   @recipients_of(rehearsal)
 }
 

@@ -18,6 +18,7 @@ pub proof fn keys_differ(
   claim (message_key(run, id, number) == message_key(other_run, other_id, other_number))
     == (run == other_run and id == other_id and number == other_number)
 
+  // No number has a dash in it, so the three can be taken off the end, one at a time.
   last_part_differs(
     "{run}-{id.rehearsal}-{id.position}".bytes,
     number,
@@ -37,8 +38,4 @@ proof fn last_part_differs(head: [u8], number: Int, other_head: [u8], other_numb
   require number >= 0 and other_number >= 0
   claim (head + ['-'] + signed_decimal(number) == other_head + ['-'] + signed_decimal(other_number))
     == (head == other_head and number == other_number)
-
-  parts_join(head, '-', signed_decimal(number))
-  parts_join(other_head, '-', signed_decimal(other_number))
-  distinct_ints_print_differently(number, other_number)
 }

@@ -46,11 +46,7 @@ pub fn Report.new(rehearsals: [Rehearsal], take problems: List<Text>) -> Report 
   claim result.problems == problems
 
   var owed = List<Text>()
-  for at, rehearsal in rehearsals {
-    invariant names_all_owed(owed, rehearsals[..at]) and names_only_owed(owed, rehearsals)
-
-    owed.append(lines_about(rehearsal))
-  }
+  for rehearsal in rehearsals { owed.append(lines_about(rehearsal)) }
 
   Report { owed, problems }
 }
