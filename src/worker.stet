@@ -9,7 +9,7 @@ import ./conversation { Fate }
 import ./dispatch { Dispatch }
 import ./ledger { RecipientId }
 import ./messaging { Request, Service }
-import ./report { Report, names_all_owed }
+import ./report { Report, names_all_owed, names_only_owed }
 
 pub data Limits { parallel_calls: Size, rate: rate_limit.WindowLimit }
 
@@ -220,22 +220,32 @@ fn State.next_turn(edit self) -> Turn {
   :finished
 }
 
-fn State.start_call(edit self, id: RecipientId) -> Request? { @dispatch.start_call(id) }
+fn State.start_call(edit self, id: RecipientId) -> Request? {
+  claim (result is none) == (old @dispatch).ledger.is_done(id)
+  claim if result is some(request) { request.to == @dispatch.ledger.recipient(id).singer.address }
+  claim @dispatch.is_taken(id) == (result is not none)
+
+  @dispatch.start_call(id)
+}
 
 fn State.settle(edit self, id: RecipientId, fate: Fate) {
   claim @dispatch.ledger.recipient(id).conversation
     .is_after_receipt((old @dispatch).ledger.recipient(id).conversation, fate)
+  claim @dispatch.ledger.is_same_but_for((old @dispatch).ledger, id) and not @dispatch.is_taken(id)
 
   @dispatch.settle(id, fate, Clock.monotonic())
 }
 
 fn State.retry_later(edit self, id: RecipientId, chance: Int) -> Duration {
+  claim @dispatch.agenda.has_moved((old @dispatch).agenda, id, :waiting)
+
   changed.wake_all()  // This sender may be busy with another call when the retry is due.
   @dispatch.retry_later(id, Clock.monotonic(), chance)
 }
 
 fn State.report(self) -> Report {
-  claim names_all_owed(result.owed, @dispatch.ledger.rehearsals) and result.problems == @problems
+  claim names_all_owed(result.owed, @dispatch.ledger.rehearsals)
+  claim names_only_owed(result.owed, @dispatch.ledger.rehearsals) and result.problems == @problems
 
   Report.new(@dispatch.ledger.rehearsals, @problems)
 }
