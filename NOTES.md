@@ -25,7 +25,8 @@
 - Retries and withdrawals count against the rate. Each call counts for a tenth longer than `--per`,
   or 1 s longer if that's less, to allow for delays in the network.
 - Singers are called first come, first served, so a correction waits behind notices already queued.
-- If the venue changes back before a singer's correction is delivered, they get nothing.
+- If the venue changes back before a singer's correction has gone out, or in time to withdraw it,
+  they get nothing. If it turns out to have arrived, they get another.
 - A refused message isn't tried again unless the venue changes. The singer is reported as owed.
 - Rows with the same name and address are one singer, who gets one notice however many of their
   sections are called. Names and sections ignore case. Ids, venues and addresses don't. Spaces

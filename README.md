@@ -2,7 +2,7 @@
 
 `rehearsals` reads a choir's roster and a stream of announcements, and notifies the sections that
 each rehearsal is for through a messaging service. If the venue changes, singers whose notice hasn't
-been delivered get only the new venue, and those who were told the old one get one correction.
+gone out get only the new venue, and those who were told the old one get one correction.
 
 ## Try it
 
@@ -60,20 +60,49 @@ the message is withdrawn, and the receipt says whether the singer needs a correc
 
 ## What's proved, and what's tested
 
-These are proved of the messages that are chosen for one singer about one rehearsal, supposing that
-the service's receipts are true:
-- The first one delivered is a notice. Each later one corrects the one before it, to another venue.
+The proofs suppose that the service's receipts are true. `stet prove --list-claims` lists the claims.
+
+**Who is notified.** Each row of the roster puts its singer in its section. A rehearsal is for
+exactly the singers of its sections, once each. A venue change moves its own rehearsal and no other.
+A rehearsal is accepted just if its id is new and its sections are in the roster, and a venue change
+just if its id is known. A refused line changes no rehearsal, and is kept for the report. Reading the
+CSV and the JSON, and which spellings count as the same, are only tested.
+
+**What one singer is sent about one rehearsal.**
+- The first message delivered is a notice. Each later one corrects the one before it, to another venue.
 - A message is chosen for sending only if it has the current venue. While one is in doubt it stays
   as it was, and no other is written.
 - There's a call to make unless the singer is known to have the current venue, or it was refused.
-- The singer counts as owed unless they're known to have the current venue, and the report has as
-  many entries as there are such cases.
+- Each request has that singer's address. Its wording, and the HTTP method, path and body that carry
+  it, are only tested.
 
-It's also proved that the function that calls the service first waits for a turn from the rate
-limiter, and makes at most one call with it.
+**Keys.** Two requests in a run have the same key just if they're about the same message. Runs with
+different ids share no key. That each run draws a new id is only tested.
 
-The rest is only tested: reading the roster and the announcements, who is in a section, the keys and
-the wording of messages and of the report, that each call gets made, that one singer's calls about a
-rehearsal never overlap, retry timing, the limits' actual values, and shutdown. The tests try random
-orders of events, run the whole command against a fake service with simulated faults, and run the
-built program with 3,000 singers.
+**Nobody is dropped.** Whoever needs a call has exactly one turn coming, or is with a sender. Short
+of a shutdown, the senders only finish once the input has ended and every singer has been told or
+refused. That a sleeping sender is woken, so that each turn does come, is only tested.
+
+**Senders.**
+- A sender is never given a singer whom another has for the same rehearsal. It makes one call about
+  them, unless there's a shutdown or nothing left to say, and only hands them back once that call
+  has ended. That a singer who is called or handed back was given out is checked at run time.
+- Only a receipt in a 2xx response settles a message. It settles the one conversation that the call
+  was about, as the receipt says.
+- Each call first waits for a turn from the rate limiter, then checks for a shutdown, and is a single
+  attempt. Nothing else in the program uses the network.
+
+These are proved of each sender and of each step that it takes. Several senders running together,
+the limits' values and defaults, retry timing, and `Retry-After` are only tested.
+
+**The report.** It has an entry for each singer who isn't known to have a rehearsal's current venue,
+and no others. Each begins with their name and address, the rehearsal and that venue. Given the
+report, all of it is written or the exit code is 3, and the code is otherwise 0 just if nobody is
+owed and no input is listed. The rest of an entry's wording, and how it's printed as a line, are only
+tested. So is the shutdown: that a signal reaches the senders, lets their calls finish and leads to
+the report.
+
+It isn't proved that the program never panics, and a panic would lose the report.
+
+The tests try random orders of events, run the whole command against a fake service with generated
+limits and simulated faults, and run the built program with 3,000 singers.
