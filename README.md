@@ -60,16 +60,18 @@ the message is withdrawn, and the receipt says whether the singer needs a correc
 
 ## What's proved, and what's tested
 
-The proofs suppose that the service's receipts are true. `stet prove --list-claims` lists the claims.
+The proofs suppose that the service's receipts are true, and that the code that builds a key or a
+text returns. `stet prove --list-claims` lists the claims.
 
 **Who is notified.** Each row of the roster puts its singer in its section. A rehearsal is for
 exactly the singers of its sections, once each. A venue change moves its own rehearsal and no other.
 A rehearsal is accepted just if its id is new and its sections are in the roster, and a venue change
-just if its id is known. A refused line changes no rehearsal, and is kept for the report. Reading the
-CSV and the JSON, and which spellings count as the same, are only tested.
+just if its id is known. A refused line changes no rehearsal, and is kept for the report. Reading
+the CSV and the JSON, and which spellings count as the same, are only tested.
 
 **What one singer is sent about one rehearsal.**
-- The first message delivered is a notice. Each later one corrects the one before it, to another venue.
+- The first message delivered is a notice. Each later one corrects the one before it, to another
+  venue.
 - A message is chosen for sending only if it has the current venue. While one is in doubt it stays
   as it was, and no other is written.
 - There's a call to make unless the singer is known to have the current venue, or it was refused.
@@ -89,8 +91,8 @@ refused. That a sleeping sender is woken, so that each turn does come, is only t
   has ended. That a singer who is called or handed back was given out is checked at run time.
 - Only a receipt in a 2xx response settles a message. It settles the one conversation that the call
   was about, as the receipt says.
-- Each call first waits for a turn from the rate limiter, then checks for a shutdown, and is a single
-  attempt. Nothing else in the program uses the network.
+- Each call first waits for a turn from the rate limiter, then checks for a shutdown, and is a
+  single attempt. Nothing else in the program uses the network.
 
 These are proved of each sender and of each step that it takes. Several senders running together,
 the limits' values and defaults, retry timing, and `Retry-After` are only tested.
@@ -98,9 +100,9 @@ the limits' values and defaults, retry timing, and `Retry-After` are only tested
 **The report.** It has an entry for each singer who isn't known to have a rehearsal's current venue,
 and no others. Each begins with their name and address, the rehearsal and that venue. Given the
 report, all of it is written or the exit code is 3, and the code is otherwise 0 just if nobody is
-owed and no input is listed. The rest of an entry's wording, and how it's printed as a line, are only
-tested. So is the shutdown: that a signal reaches the senders, lets their calls finish and leads to
-the report.
+owed and no input is listed. The rest of an entry's wording, and how it's printed as a line, are
+only tested. So is the shutdown: that a signal reaches the senders, lets their calls finish and
+leads to the report.
 
 It isn't proved that the program never panics, and a panic would lose the report.
 
