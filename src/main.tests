@@ -408,6 +408,23 @@ test "a venue change that comes with the signal, or during the last calls, is in
   })
 }
 
+test "a venue change with no newline after it is in the report" {
+  with_service(() => {
+    command = start_command("choir.csv")
+    announce(command, altos)
+    wait(1s)
+    command.type_text(move_to("hall"))
+    wait(1s)
+    command.signal(:term)
+    expect command.wait_for_exit(1s) == 1
+    expect command.stdout().lines() == [
+      "Still owed 2 messages:",
+      "- Ann (+441): r1 is at hall. Last told crypt.",
+      "- Bea (+442): r1 is at hall. Last told crypt.",
+    ]
+  })
+}
+
 test "after a signal, it waits 100 ms for more input and no longer" {
   with_service(() => {
     command = start_command("choir.csv")

@@ -35,14 +35,18 @@ class SlowService(Service):
 service = SlowService(int(os.environ["PORT"]), None)
 
 
-def start(singer_count, options, stderr=subprocess.DEVNULL):
+def launch(singer_count, options, stdin, stderr=subprocess.DEVNULL):
     rows = "".join(f"S{n},alto,+{n}\n" for n in range(singer_count))
     pathlib.Path("choir.csv").write_text("name,section,address\n" + rows)
-    program = subprocess.Popen(
+    return subprocess.Popen(
         [os.environ["PROGRAM"], "choir.csv", *options.split()],
         env={**os.environ, "MESSAGING_URL": os.environ["URL"], "MESSAGING_TOKEN": "placeholder"},
-        stdin=subprocess.PIPE, stdout=subprocess.PIPE, stderr=stderr, text=True,
+        stdin=stdin, stdout=subprocess.PIPE, stderr=stderr, text=True,
     )
+
+
+def start(singer_count, options, stderr=subprocess.DEVNULL):
+    program = launch(singer_count, options, subprocess.PIPE, stderr)
     announce(program, type="rehearsal", id="r1", when="Monday", venue="Crypt", sections=["alto"])
     return program
 
@@ -96,6 +100,24 @@ def a_signal_lets_calls_finish_even_if_the_log_is_closed():
     assert service.call_count == 2
 
 
+def a_backlog_of_input_is_not_dropped_at_a_signal():
+    service.reset(lambda _: 0)
+    rehearsal = dict(type="rehearsal", id="r1", when="Monday", venue="Crypt", sections=["alto"])
+    changes = [dict(type="venue_change", id="r1", venue=f"Room {n}") for n in range(50_000)]
+    lines = [rehearsal, *changes, {**rehearsal, "id": "r2"}]
+    backlog = pathlib.Path("backlog.jsonl")
+    backlog.write_text("".join(json.dumps(line) + "\n" for line in lines))
+    with backlog.open() as stdin:
+        program = launch(3000, "", stdin)
+    wait_for_calls(1)
+    program.send_signal(signal.SIGTERM)
+    exit_code, report = finish(program)
+
+    # How far it gets depends on the machine, but it has to reach the last line or say it didn't.
+    was_all_read = report.count(": r2 is at Crypt.") == 3000
+    assert exit_code == 1 and (was_all_read or "- the rest wasn't read" in report), report[-200:]
+
+
 def a_second_run_has_keys_of_its_own():
     service.reset(lambda _: 0)
     for _ in range(2):
@@ -106,4 +128,5 @@ def a_second_run_has_keys_of_its_own():
 
 a_large_choir_is_moved_while_calls_time_out()
 a_signal_lets_calls_finish_even_if_the_log_is_closed()
+a_backlog_of_input_is_not_dropped_at_a_signal()
 a_second_run_has_keys_of_its_own()
