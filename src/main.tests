@@ -425,6 +425,54 @@ test "a venue change with no newline after it is in the report" {
   })
 }
 
+test "wherever the input breaks off at a signal, the report accounts for all of it" (cut: u8) {
+  with_service(() => {
+    input = "{altos}\n{move_to("hall")}\n{move_to("school")}\n".first_bytes(Int(cut))
+    set_peer("texts", :down, optional: true)
+    command = start_command("choir.csv")
+    wait(1s)
+    command.type_text(input)
+    wait(1s)
+    command.signal(:term)
+    expect command.wait_for_exit(1s) == if input.is_empty() { 0 } else { 1 }
+
+    report = command.stdout()
+    whole_count = input.count("}")
+    if whole_count > 0 {
+      venue = ["crypt", "hall", "school"][whole_count - 1]
+      expect report.count("r1 is at {venue}.") == 2
+    }
+
+    is_mid_line = input.count("\{") > whole_count
+    expect report.contains("Input that wasn't acted on") == is_mid_line
+    expect report.contains("- line {whole_count + 1}: ") == is_mid_line
+  })
+}
+
+test "input that's still coming after a signal is in the report, or is said to be unread" (
+  gap: u8,
+  count: u8,
+) {
+  with_service(() => {
+    command = start_command("choir.csv")
+    announce(command, altos)
+    wait(1s)
+    command.signal(:term)
+    var last = "crypt"
+    for n in 0..Int(count) % 32 {
+      wait(1ms * (Int(gap) % 95))
+      last = "room {n}"
+      if command.exit_code() is none { announce(command, move_to(last)) }
+    }
+
+    expect command.wait_for_exit(1s) == if last == "crypt" { 0 } else { 1 }
+    report = command.stdout()
+    expect last == "crypt"
+      or report.count("r1 is at {last}.") == 2
+      or report.contains("- the rest wasn't read")
+  })
+}
+
 test "after a signal, it waits 100 ms for more input and no longer" {
   with_service(() => {
     command = start_command("choir.csv")

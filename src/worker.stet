@@ -69,6 +69,9 @@ pub fn run(take start: Dispatch, service: Service, limits: Limits, signals: Sign
 }
 
 fn read_input() {
+  // However the reading stops, the report is told whether anything was left unread.
+  claim Desk.end_input.calls.size == 1
+
   io.each_stdin_line(line => {
     if Desk.read_line(line) is some(problem) { log(problem) }
   }) catch e {
