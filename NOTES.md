@@ -35,6 +35,7 @@
 - An announcement is refused whole if it's malformed, has an unknown field, names a section that
   isn't in the roster, announces an id again, or moves an unknown one. It's logged at once and
   listed in the report, and later lines still count. Blank lines are skipped.
-- After a signal, input is still read until 100 ms after the last call ends, so that the report
-  covers it. Further signals are ignored.
+- After a signal and the last call, input is read until it has been quiet for 100 ms, so that the
+  report covers it. That counts as its end, so the last line needs no newline. If it's still coming
+  after 1 s, the report says that the rest wasn't read. Further signals are ignored.
 - If the report can't be written to standard output, it's printed on standard error.

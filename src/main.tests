@@ -484,6 +484,22 @@ test "after a signal, it waits 100 ms for more input and no longer" {
   })
 }
 
+test "input that keeps coming holds up a shutdown for only a second" {
+  with_service(() => {
+    command = start_command("choir.csv")
+    wait(1s)
+    command.signal(:term)
+    for _ in 0..13 {
+      wait(80ms)
+      announce(command, "")
+    }
+
+    expect command.wait_for_exit(10ms) == 1
+    expect command.stdout()
+      == "{all_clear}Input that wasn't acted on:\n- the rest wasn't read, after line 12\n"
+  })
+}
+
 test "it waits for announcements until it's stopped" {
   with_service(() => {
     command = start_command("choir.csv")
@@ -527,6 +543,14 @@ test "blank lines are skipped, but count toward a bad line's number" {
     problem = `line 4: the rehearsal "r1" has already been announced`
     expect run.exit_code == 1
     expect run.stdout == "{all_clear}Input that wasn't acted on:\n- {problem}\n"
+  })
+}
+
+test "input that was saved on Windows is read as it is" {
+  with_service(() => {
+    run = run_command("choir.csv", input: "\u{feff}{altos}\r\n{move_to("hall")}")
+    expect run.exit_code == 0 and run.stdout == all_clear
+    expect told()[..2].all(venues => venues.ends_with("hall"))
   })
 }
 

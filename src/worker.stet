@@ -2,6 +2,7 @@
 import io
 import rate_limit
 import sockets { SignalQueue }
+import streams { LineReader }
 import system
 import tasks
 import ./announcements
@@ -13,8 +14,11 @@ import ./report { Report, names_all_owed, names_only_owed }
 
 pub data Limits { parallel_calls: Size, rate: rate_limit.WindowLimit }
 
-// Lines that were written just before a signal may still be in the pipe.
-const time_for_last_input = 100ms
+// Input may still be in the pipe at a shutdown. It's read until it goes quiet, or time is up.
+const quiet_time = 100ms
+const time_for_last_input = 1s
+
+const byte_order_mark = "\u{feff}"
 
 // Woken whenever a sender may have something new to do.
 const changed = tasks.Notify.new()
@@ -23,8 +27,6 @@ const changed = tasks.Notify.new()
 shared port Desk = State {
   read_line,
   end_input,
-  is_reading,
-  lines_read,
   next_turn,
   start_call,
   settle,
@@ -42,6 +44,7 @@ type State {
 }
 
 type Turn = call(RecipientId) | wait(Duration) | finished
+type InputStillComing {}
 
 // Returns once the input has ended and every message is settled, or else once a signal has come
 // and the calls under way have ended.
@@ -49,15 +52,10 @@ pub fn run(take start: Dispatch, service: Service, limits: Limits, signals: Sign
   with Desk = State { dispatch: start }, Pace = rate_limit.Limiter.new(limits.rate) {
     // The reader outlasts the senders, so that the report allows for a last-minute venue change.
     tasks.cancel_when(
-      () => {
-        tasks.cancel_when(
-          () => tasks.each_index(limits.parallel_calls, _ => send_all(service)),
-          () => if signals.next() is not none {
-            log("stopping once the calls under way have ended")
-          },
-        )
-        _ = changed.wait_until(time_for_last_input, () => not Desk.is_reading())
-      },
+      () => tasks.cancel_when(
+        () => tasks.each_index(limits.parallel_calls, _ => send_all(service)),
+        () => if signals.next() is not none { log("stopping once the calls under way have ended") },
+      ),
       () => {
         read_input()
         _ = tasks.sleep(forever)
@@ -71,19 +69,47 @@ pub fn run(take start: Dispatch, service: Service, limits: Limits, signals: Sign
 fn read_input() {
   // However the reading stops, the report is told whether anything was left unread.
   claim Desk.end_input.calls.size == 1
+  claim before Desk.end_input(unread) { unread is not none or last read_lines returned _ }
 
-  io.each_stdin_line(line => {
-    if Desk.read_line(line) is some(problem) { log(problem) }
-  }) catch e {
-    if is_shutting_down() {
-      return log("stopped reading after {Desk.lines_read().with_noun("line", "lines")} of input")
-    }
-
+  var lines = LineReader.new(system.no_limit)
+  problem = read_to_end(edit lines) catch e {
     log("can't read more announcements: {e}")
-    return Desk.end_input("the rest couldn't be read: {e}")
+    "the rest couldn't be read: {e}"
   }
 
-  Desk.end_input(none)
+  Desk.end_input(problem)
+}
+
+// Returns a problem for the report, if a shutdown leaves some of the input unread.
+fn read_to_end(edit lines: LineReader) -> Text? {
+  read_lines(edit lines, () => io.read_stdin_chunk()) catch io.Error { reason: :canceled, .. } {
+    deadline = Clock.monotonic() + time_for_last_input
+    read_lines(edit lines, () => read_late_chunk(deadline)) catch InputStillComing(_) {
+      return "the rest wasn't read, after line {lines.number}"
+    }
+
+    log("stopped reading after {lines.number.with_noun("line", "lines")} of input")
+  }
+
+  none
+}
+
+fn read_lines<E>(edit lines: LineReader, source: fn() -> List<u8>? fails E) {
+  while lines.next(source) {
+    var line = lines.line()
+    if lines.number == 1 { line = line.strip_prefix(byte_order_mark) else line }
+    if Desk.read_line(line) is some(problem) { log(problem) }
+  }
+}
+
+// Input that has gone quiet counts as ended, so a last line needs no newline.
+fn read_late_chunk(deadline: MonotonicTime) -> List<u8>? {
+  chunk = tasks.uncanceled(quiet_time, () => {
+    io.read_stdin_chunk() catch io.Error { reason: :busy, .. } { none }
+  })
+
+  if chunk is not none and Clock.monotonic() > deadline { fail InputStillComing {} }
+  chunk
 }
 
 fn send_all(service: Service) {
@@ -201,9 +227,6 @@ fn State.end_input(edit self, take problem: Text?) {
   if problem is some(text) { @problems.push(text) }
   changed.wake_all()
 }
-
-fn State.is_reading(self) -> Bool { @is_input_open }
-fn State.lines_read(self) -> Int { @line_count }
 
 fn State.next_turn(edit self) -> Turn {
   // The senders only finish once the input has ended, and every singer has been told or refused.
