@@ -306,6 +306,28 @@ test "Retry-After holds back every call" {
   })
 }
 
+test "Retry-After holds back every call, even if the rest of the response never comes" {
+  with_service(() => {
+    set_peer_behavior("texts", Behavior {
+      response: :status(429),
+      headers: [("retry-after", "30")],
+      body: "Too many requests. Please try again later.",
+      send_duration: 10s,
+    })
+
+    command = start_command("choir.csv --parallel 1 --timeout 1s")
+    announce(command, everyone)
+    wait(500ms)
+    set_peer("texts", :ok)
+    wait(29s)
+    expect Peers.arrivals.is_empty()
+
+    wait(3s)
+    expect told() == ["crypt", "crypt", "crypt", "crypt"]
+    expect_all_clear(command)
+  })
+}
+
 // ## Several senders at once
 
 type Venue = crypt | hall | school
