@@ -328,6 +328,31 @@ test "Retry-After holds back every call, even if the rest of the response never 
   })
 }
 
+test "whatever response comes in place of a receipt, its Retry-After is heeded" {
+  with_service(() => {
+    // The client doesn't give out the headers of a 2xx that's cut short.
+    status = each(202, 403, 429, 500, 503)
+    send_duration = if status == 202 { 0s } else { each(0s, 10s) }
+    set_peer_behavior("texts", Behavior {
+      response: :status(status),
+      headers: [("retry-after", "30")],
+      body: "Please try again later.",
+      send_duration,
+    })
+
+    command = start_command("choir.csv --parallel {each(1, 4)} --rate 1 --per 2s --timeout 1s")
+    announce(command, altos)
+    wait(500ms)
+    set_peer("texts", :ok)
+    wait(29s)
+    expect Peers.arrivals.is_empty()
+
+    wait(5s)
+    expect told() == ["crypt", "crypt", "", ""]
+    expect_all_clear(command)
+  })
+}
+
 // ## Several senders at once
 
 type Venue = crypt | hall | school

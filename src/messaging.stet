@@ -39,6 +39,11 @@ pub fn Service.call(self, request: Request) -> Outcome {
       and receipt.state == fate
   }
 
+  // A service that says there are too many requests gets a pause, however little else arrives.
+  claim every web.Client.send(_, _, _) returned sent {
+    if sent.status() == 429 { result is :unknown(failure) and failure.pause is not none }
+  }
+
   path: Url = "/messages/{request.key}"
   outcome_of(match request.action {
     :send => {
