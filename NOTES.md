@@ -20,8 +20,8 @@
 ## Other rules
 - A call with no receipt is tried again after 1 s, doubling up to 1 minute, less up to half at
   random. It's never given up on, even after a 401, so only a signal ends a run whose service is down.
-- A `Retry-After` on a failed call holds back all calls for that long, up to a day. A 429 without
-  one holds them back for 1 s.
+- A `Retry-After` on a response with no receipt holds back all calls for that long, up to a day,
+  unless it's a 2xx that was cut short. A 429 without one holds them back for 1 s.
 - Retries and withdrawals count against the rate. Each call counts for a tenth longer than `--per`,
   or 1 s longer if that's less, to allow for delays in the network.
 - Singers are called first come, first served, so a correction waits behind notices already queued.

@@ -44,35 +44,34 @@ pub fn Service.call(self, request: Request) -> Outcome {
     if sent.status() == 429 { result is :unknown(failure) and failure.pause is not none }
   }
 
+  // Without `truncate_body`, an error whose body broke off would lose its Retry-After.
+  attempt = web.Request { effect: :once, truncate_body: true }
   path: Url = "/messages/{request.key}"
   outcome_of(match request.action {
     :send => {
       body = json.encode(NewMessage { to: request.to, text: request.text })
-      @api.send(path, web.Request { method: "PUT", body: :json(body), effect: :once })
+      @api.send(path, web.Request { ..attempt, method: "PUT", body: :json(body) })
     }
-    :withdraw => @api.send(path, web.Request { method: "DELETE", effect: :once })
+    :withdraw => @api.send(path, web.Request { ..attempt, method: "DELETE" })
   })
 }
 
 // Only a receipt settles a message. A bare status might come from a proxy, or from the wrong
 // server.
 fn outcome_of(sent: web.SendResult) -> Outcome {
-  :response(response) = sent else return :unknown(Failure { reason: sent.describe() })
+  :response(response) = sent else return in_doubt(sent, sent.describe())
   if not response.ok() {
-    return :unknown(Failure {
-      reason: "the service answered {response.status}",
-      pause: pause_asked_by(response),
-    })
+    return in_doubt(sent, "the service answered {response.status}")
   }
 
   receipt = json.decode<Receipt>(response.body) catch _ {
-    return :unknown(Failure { reason: "the service's answer wasn't a receipt" })
+    return in_doubt(sent, "the service's answer wasn't a receipt")
   }
 
   :settled(receipt.state)
 }
 
-fn pause_asked_by(response: web.Response) -> Duration? {
-  asked = response.retry_after(Clock.now())
-  if response.status == 429 { asked else 1s } else { asked }
+fn in_doubt(sent: web.SendResult, reason: Str) -> Outcome {
+  asked = if sent is :response(response) { response.retry_after(Clock.now()) } else { none }
+  :unknown(Failure { reason, pause: if sent.status() == 429 { asked else 1s } else { asked } })
 }
