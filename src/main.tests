@@ -574,6 +574,23 @@ test "a singer whose address is refused is reported" {
   })
 }
 
+test "a refused correction is tried again if the venue changes back, and then changes again" {
+  with_service(() => {
+    command = start_command("choir.csv")
+    announce(command, altos)
+    wait(5s)
+    Peers.phones.refused_addresses.push("+441")
+    announce(command, move_to("hall"))
+    wait(5s)
+    Peers.phones.refused_addresses.clear()
+    announce(command, move_to("crypt"))
+    wait(5s)
+    announce(command, move_to("hall"))
+    expect_all_clear(command)
+    expect told() == ["crypt hall", "crypt hall crypt hall", "", ""]
+  })
+}
+
 test "a bad line is reported, and the lines after it still count" {
   with_service(() => {
     run = run_command("choir.csv", input: "{move_to("hall")}\n{altos}\n")
