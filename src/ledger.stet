@@ -88,6 +88,15 @@ pub fn Ledger.apply(edit self, announcement: Announcement) -> List<RecipientId> 
     }
   }
 
+  // When a rehearsal moves, everyone who isn't known to have the new venue needs a call, whatever
+  // became of their earlier messages.
+  claim every id: RecipientId {
+    if (old self).has(id)
+        and @rehearsals[id.rehearsal].venue != (old @rehearsals)[id.rehearsal].venue {
+      @is_done(id) == not @recipient(id).conversation.is_owed(@rehearsals[id.rehearsal].venue)
+    }
+  }
+
   rehearsal = match announcement {
     :rehearsal(announced) => @add_rehearsal(announced)
     :venue_change(change) => @change_venue(change)
