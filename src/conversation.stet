@@ -139,3 +139,19 @@ pub fn Conversation.settle(edit self, fate: Fate) {
     :refused => @refused_venue = message.venue
   }
 }
+
+// A refusal of the new venue is forgotten, and everything else is as it was.
+pub spec fn Conversation.is_after_move(self, earlier: Conversation, venue: Str) -> Bool {
+  @confirmed == earlier.confirmed
+    and @unsettled == earlier.unsettled
+    and @message_count == earlier.message_count
+    and @refused_venue == if earlier.refused_venue == venue { none } else { earlier.refused_venue }
+}
+
+// Records that the rehearsal has moved to `venue`, which earns another try even if it was refused
+// the last time that the rehearsal was there.
+pub fn Conversation.note_move(edit self, venue: Str) {
+  claim @is_after_move(old self, venue)
+
+  if @refused_venue == venue { @refused_venue = none }
+}

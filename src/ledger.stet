@@ -46,13 +46,25 @@ pub spec fn Ledger.is_after(self, earlier: Ledger, announcement: Announcement) -
       and is_as_announced(@rehearsals[count], announced, @roster)
       and every i, was in earlier.rehearsals { @rehearsals[i] == was }
     :venue_change(change) => @rehearsals.size == count and every i, was in earlier.rehearsals {
-      if was.id == unicode.trim(change.id) {
-        @rehearsals[i] == Rehearsal { ..was, venue: unicode.trim(change.venue) }
+      if was.id == unicode.trim(change.id) and was.venue != unicode.trim(change.venue) {
+        @rehearsals[i].has_moved(was, unicode.trim(change.venue))
       } else {
         @rehearsals[i] == was
       }
     }
   }
+}
+
+// It's the same rehearsal at this venue, and its singers have been told what they had been.
+spec fn Rehearsal.has_moved(self, earlier: Rehearsal, venue: Str) -> Bool {
+  @id == earlier.id
+    and @when == earlier.when
+    and @venue == venue
+    and @recipients.size == earlier.recipients.size
+    and every i, was in earlier.recipients {
+      @recipients[i].singer == was.singer
+        and @recipients[i].conversation.is_after_move(was.conversation, venue)
+    }
 }
 
 // The rehearsal is as announced, and is for the singers of those sections, once each. None of them
@@ -154,8 +166,16 @@ fn Ledger.change_venue(edit self, change: VenueChange) -> Size {
   id = unicode.trim(change.id)
   position = @positions.get(id)
     else fail InvalidAnnouncement { reason: "no rehearsal \"{id}\" has been announced" }
-  @rehearsals[position].venue = unicode.trim(change.venue)
+  venue = unicode.trim(change.venue)
+  if @rehearsals[position].venue != venue { @rehearsals[position].move_to(venue) }
   position
+}
+
+fn Rehearsal.move_to(edit self, venue: Str) {
+  claim @has_moved(old self, venue)
+
+  @venue = venue
+  for edit recipient in @recipients { recipient.conversation.note_move(venue) }
 }
 
 pub fn Ledger.recipient(self, id: RecipientId) -> read Recipient {

@@ -33,6 +33,16 @@ test "naming the same venue again changes nothing" {
   expect not ledger.apply(venue_change(" r1", " Crypt")).any(id => ledger.needs_call(id))
 }
 
+test "naming the same venue again doesn't repeat a refused message" {
+  var ledger = Ledger.new(choir())
+  for id in ledger.apply(rehearsal("r1", "Crypt", ["alto"])) {
+    _ = ledger.next_call(id)
+    ledger.settle(id, :refused)
+  }
+
+  expect not ledger.apply(venue_change("r1", "Crypt")).any(id => ledger.needs_call(id))
+}
+
 test "an announcement that doesn't fit is refused whole" {
   var ledger = Ledger.new(choir())
   _ = ledger.apply(rehearsal("r1", "Crypt", ["alto"]))
