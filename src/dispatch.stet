@@ -56,6 +56,24 @@ spec fn is_made_from(call: Started, book: Ledger, run_id: Str) -> Bool {
 
 pub spec fn Dispatch.is_taken(self, id: RecipientId) -> Bool { @agenda.status(id) is :taken }
 
+// It has every request that `earlier` had started, so the claims on keys span both.
+pub spec fn Dispatch.follows(self, earlier: Dispatch) -> Bool {
+  earlier.started.is_prefix_of(@started)
+}
+
+// `start_call` has returned this request since `earlier`. It's about the message that's now
+// unsettled, which it sends if that has the current venue, and otherwise withdraws.
+pub spec fn Dispatch.has_started(
+  self,
+  earlier: Dispatch,
+  id: RecipientId,
+  request: Request,
+) -> Bool {
+  @ledger.recipient(id).conversation.unsettled is some(message)
+    and @started == earlier.started + [Started { id, message, request }]
+    and (request.action is :send) == (message.venue == @ledger.rehearsals[id.rehearsal].venue)
+}
+
 // The senders have the recipients that they had, except perhaps for this one.
 spec fn Dispatch.has_same_taken(self, earlier: Dispatch, but: RecipientId?) -> Bool {
   every id: RecipientId { but == id or @is_taken(id) == earlier.is_taken(id) }
@@ -133,13 +151,7 @@ pub fn Dispatch.start_call(edit self, id: RecipientId) -> Request? {
   claim @ledger.recipient(id).conversation.confirmed == was.confirmed
   claim was.unsettled is none or @ledger.recipient(id).conversation.unsettled == was.unsettled
 
-  // The request is about the message that's now unsettled. It sends that if it has the current
-  // venue, and otherwise withdraws it.
-  claim if result is some(request) {
-    @ledger.recipient(id).conversation.unsettled is some(message)
-      and @started == old @started + [Started { id, message, request }]
-      and (request.action is :send) == (message.venue == @ledger.rehearsals[id.rehearsal].venue)
-  }
+  claim if result is some(request) { @has_started(old self, id, request) }
 
   call = @ledger.next_call(id) else {
     @agenda.release(id)

@@ -601,6 +601,19 @@ test "a bad line is reported, and the lines after it still count" {
   })
 }
 
+test "after a bad line, it still waits for more announcements" {
+  with_service(() => {
+    command = start_command("choir.csv")
+    announce(command, "Monday at the crypt")
+    wait(1m)
+    announce(command, altos)
+    wait(1m)
+    expect command.exit_code() is none and told() == ["crypt", "crypt", "", ""]
+    command.close_input()
+    expect command.wait_for_exit(1s) == 1
+  })
+}
+
 test "blank lines are skipped, but count toward a bad line's number" {
   with_service(() => {
     run = run_command("choir.csv", input: "\n \t\r\n{altos}\n{altos}")

@@ -42,6 +42,10 @@ type State {
   is_input_open: Bool = true,
   problems: List<Text> = [],
 }
+  // No step forgets a problem, or a key that has been used.
+  claim every method {
+    (old @problems).is_prefix_of(@problems) and @dispatch.follows(old @dispatch)
+  }
 
 type Turn = call(RecipientId) | wait(Duration) | finished
 type InputStillComing {}
@@ -195,6 +199,10 @@ fn is_shutting_down() -> Bool { tasks.is_canceled() }
 
 fn log(message: Str) { Log.line(system.unquoted_line(message)) }
 
+spec fn State.has_same_input(self, earlier: State) -> Bool {
+  @is_input_open == earlier.is_input_open and @problems == earlier.problems
+}
+
 // Returns what's wrong with the line, if it's refused.
 fn State.read_line(edit self, line: [u8]) -> Text? {
   // A line is blank, or is acted on, or else changes nothing and is kept for the report.
@@ -208,6 +216,7 @@ fn State.read_line(edit self, line: [u8]) -> Text? {
   }
 
   claim @problems == if result is some(problem) { old @problems + [problem] } else { old @problems }
+  claim @is_input_open == old @is_input_open
 
   @line_count += 1
   if line.trim().is_empty() { return none }
@@ -223,6 +232,9 @@ fn State.read_line(edit self, line: [u8]) -> Text? {
 }
 
 fn State.end_input(edit self, take problem: Text?) {
+  claim not @is_input_open and identical(@dispatch, old @dispatch)
+  claim @problems == if problem is some(text) { old @problems + [text] } else { old @problems }
+
   @is_input_open = false
   if problem is some(text) { @problems.push(text) }
   changed.wake_all()
@@ -236,6 +248,7 @@ fn State.next_turn(edit self) -> Turn {
   }
 
   claim if result is :call(id) { not (old @dispatch).is_taken(id) and @dispatch.is_taken(id) }
+  claim identical(@dispatch.ledger, (old @dispatch).ledger) and @has_same_input(old self)
 
   now = Clock.monotonic()
   if @dispatch.take_due(now) is some(id) { return :call(id) }
@@ -249,7 +262,13 @@ fn State.next_turn(edit self) -> Turn {
 fn State.start_call(edit self, id: RecipientId) -> Request? {
   claim (result is none) == (old @dispatch).ledger.is_done(id)
   claim if result is some(request) { request.to == @dispatch.ledger.recipient(id).singer.address }
+  claim if result is some(request) { @dispatch.has_started(old @dispatch, id, request) }
   claim @dispatch.is_taken(id) == (result is not none)
+
+  // Nobody counts as told by a call that has only started.
+  claim @dispatch.ledger.recipient(id).conversation.confirmed
+    == (old @dispatch).ledger.recipient(id).conversation.confirmed
+  claim @dispatch.ledger.is_same_but_for((old @dispatch).ledger, id) and @has_same_input(old self)
 
   @dispatch.start_call(id)
 }
@@ -258,12 +277,14 @@ fn State.settle(edit self, id: RecipientId, fate: Fate) {
   claim @dispatch.ledger.recipient(id).conversation
     .is_after_receipt((old @dispatch).ledger.recipient(id).conversation, fate)
   claim @dispatch.ledger.is_same_but_for((old @dispatch).ledger, id) and not @dispatch.is_taken(id)
+  claim @has_same_input(old self)
 
   @dispatch.settle(id, fate, Clock.monotonic())
 }
 
 fn State.retry_later(edit self, id: RecipientId, chance: Int) -> Duration {
   claim @dispatch.agenda.has_moved((old @dispatch).agenda, id, :waiting)
+  claim identical(@dispatch.ledger, (old @dispatch).ledger) and @has_same_input(old self)
 
   changed.wake_all()  // This sender may be busy with another call when the retry is due.
   @dispatch.retry_later(id, Clock.monotonic(), chance)
