@@ -31,12 +31,23 @@ pub fn Service.call(self, request: Request) -> Outcome {
   claim before web.Client.send(_, _, call) { call.effect is :once }
   claim web.Http.send.calls.size <= 1
 
-  // Only a receipt in a 2xx response settles a message.
+  // A withdrawal can't deliver the message.
+  claim before web.Client.send(_, _, call) {
+    call.method == if request.action is :send { "PUT" } else { "DELETE" }
+  }
+
+  // Only a receipt in a 2xx response settles a message, and every such receipt does.
   claim if result is :settled(fate) {
     last web.Client.send returned :response(response)
       and 200 <= response.status <= 299
       and json.decode<Receipt>(response.body) returns receipt
       and receipt.state == fate
+  }
+
+  claim if last web.Client.send returned :response(response)
+      and 200 <= response.status <= 299
+      and json.decode<Receipt>(response.body) returns receipt {
+    result == :settled(receipt.state)
   }
 
   // A service that says there are too many requests gets a pause, however little else arrives.
