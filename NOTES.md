@@ -1,6 +1,14 @@
 # Notes
 
 ## Open questions
+- **Must the rate hold as calls arrive, or as they start?** It's kept as they start, with a margin
+  for delays. If connecting takes longer than the margin, the first calls arrive close to the next
+  ones: with the defaults and a 150 ms TLS handshake, the service gets 9 calls in one second, not 5.
+  Adding that delay to `--per` avoids it. The alternative is to count each call until `--per` after
+  it ends, which holds for any call that's answered, but lets slow calls hold up the rest.
+- **May a roster's cell name several sections?** It may not, so `"alto, tenor"` is one section of
+  that name. Like a singer whose section is misspelled, that singer isn't called with the altos, and
+  isn't in the report. The alternative is to split such a cell, or to refuse it.
 - **Should a second run carry on from the first?** The spec asks for a report at shutdown, and
   doesn't speak of restarts, so nothing is saved. A new run knows no earlier rehearsal: it refuses a
   venue change for one, and announcing it again notifies all of its singers again.
@@ -15,7 +23,7 @@
 4. Nobody is silently dropped: when the command ends, every singer has been told the right venue or
    is named in the report.
 5. A shutdown starts no new call, and lets the calls under way finish.
-6. The messaging service is never called faster, or more at once, than the manager allowed.
+6. Calls never start faster, or are under way more at once, than the manager allowed.
 
 ## Other rules
 - A call with no receipt is tried again after 1 s, doubling up to 1 minute, less up to half at
@@ -24,6 +32,9 @@
   unless it's a 2xx that was cut short. A 429 without one holds them back for 1 s.
 - Retries and withdrawals count against the rate. Each call counts for a tenth longer than `--per`,
   or 1 s longer if that's less, to allow for delays in the network.
+- A venue change takes effect when its line is read, and calls go on while earlier lines are read.
+- A singer who is already waiting on the rate limit uses up a turn, even if the venue changes back
+  and leaves nothing to say.
 - Singers are called first come, first served, so a correction waits behind notices already queued.
 - If the venue changes back before a singer's correction has gone out, or in time to withdraw it,
   they get nothing. If it turns out to have arrived, they get another.

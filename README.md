@@ -30,6 +30,9 @@ singer is in. Announcements come on standard input, one on each line, in the two
 | `--parallel N` | 4 | the most calls to have under way at once |
 | `--timeout DURATION` | 10s | the time limit for each call |
 
+`--rate` counts calls as they start. If connecting to the service takes more than a tenth of
+`--per`, or more than a second, add that time to `--per`, or the service may see too many at once.
+
 It runs until the input has ended and every message is settled, or until Ctrl-C, SIGTERM or SIGHUP,
 when it lets the calls under way finish. Progress goes to standard error, and a closing report to
 standard output:
@@ -74,28 +77,32 @@ the CSV and the JSON, and which spellings count as the same, are only tested.
   venue.
 - A message is chosen for sending only if it has the current venue. While one is in doubt it stays
   as it was, and no other is written.
-- There's a call to make unless the singer is known to have the current venue, or it was refused.
-- Each request has that singer's address. Its wording, and the HTTP method, path and body that carry
-  it, are only tested.
+- There's a call to make unless the singer is known to have the current venue, or it was refused
+  since the rehearsal last moved.
+- Each request has that singer's address. A message is sent by PUT and withdrawn by DELETE. Its
+  wording, and the path and body that carry it, are only tested.
 
 **Keys.** Two requests in a run have the same key just if they're about the same message. Runs with
 different ids share no key. That each run draws a new id is only tested.
 
 **Nobody is dropped.** Whoever needs a call has exactly one turn coming, or is with a sender. Short
 of a shutdown, the senders only finish once the input has ended and every singer has been told or
-refused. That a sleeping sender is woken, so that each turn does come, is only tested.
+refused. That a sleeping sender is woken, so that each turn does come, is only tested. If reading
+the input fails or is cut off, that's kept for the report. Splitting it into lines, and telling at a
+shutdown whether more is coming, are only tested.
 
 **Senders.**
 - A sender is never given a singer whom another has for the same rehearsal. It makes one call about
   them, unless there's a shutdown or nothing left to say, and only hands them back once that call
   has ended. That a singer who is called or handed back was given out is checked at run time.
-- Only a receipt in a 2xx response settles a message. It settles the one conversation that the call
-  was about, as the receipt says.
+- A receipt in a 2xx response settles a message, and nothing else does. It settles the one
+  conversation that the call was about, as the receipt says.
 - Each call first waits for a turn from the rate limiter, then checks for a shutdown, and is a
   single attempt. Nothing else in the program uses the network.
 
 These are proved of each sender and of each step that it takes. Several senders running together,
-the limits' values and defaults, retry timing, and `Retry-After` are only tested.
+the limits' values and defaults, retry timing, and holding back calls after a 429 or a `Retry-After`
+are only tested.
 
 **The report.** It has an entry for each singer who isn't known to have a rehearsal's current venue,
 and no others. Each begins with their name and address, the rehearsal and that venue. Given the
